@@ -1,0 +1,37 @@
+fn merciful(jury: Jury) -> List<Juror> {
+  Juror.all.filter(juror => jury.heart(juror).is_merciful())
+}
+
+expect merciful(Jury.at_dawn()) == [:ysabeau]
+
+test "affection has to outweigh hunger and grudge, and a tie isn't enough" {
+  expect not Heart { hunger: 2, grudge: 3, affection: 5 }.is_merciful()
+  expect Heart { hunger: 2, grudge: 3, affection: 6 }.is_merciful()
+}
+
+test "four votes banish her and five send her home" {
+  var jury = Jury.at_dawn()
+  jury.feel(:affection(:poor, 4))
+  expect merciful(jury) == [:anseau, :mahaut, :guillot, :ysabeau]
+  expect not jury.acquits()
+  jury.feel(:grudge(:only(:berthe), -4))
+  expect jury.votes_for_mercy() == 5 and jury.acquits()
+}
+
+test "a feeling stops at nothing and at its strongest" {
+  var jury = Jury.at_dawn()
+  jury.feel(:hunger(:everyone, -3))
+  jury.feel(:grudge(:traders, 9))
+  expect jury.heart(:odo) == Heart { hunger: 0, grudge: 12, affection: 2 }
+}
+
+test "the room's mood is its strongest feeling" {
+  var jury = Jury.at_dawn()
+  expect jury.mood() == :grudge
+  jury.feel(:hunger(:poor, 1))
+  expect jury.mood() == :grudge  // Both now come to 25.
+  jury.feel(:hunger(:only(:odo), 1))
+  expect jury.mood() == :hunger
+  jury.feel(:affection(:merry, 1))
+  expect jury.mood() == :affection
+}
