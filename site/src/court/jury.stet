@@ -50,15 +50,15 @@ pub fn Heart.strength(self, feeling: Feeling) -> Strength {
 pub fn Heart.is_merciful(self) -> Bool { @affection > @hunger + @grudge }
 
 table heart_at_dawn(juror: Juror) -> Heart {
-  :odo     => Heart { hunger: 1, grudge: 6, affection: 2 }
+  :odo     => Heart { hunger: 1, grudge: 6, affection: 1 }
   :thibaut => Heart { hunger: 1, grudge: 4, affection: 2 }
-  :raoul   => Heart { hunger: 3, grudge: 2, affection: 2 }
-  :jehanne => Heart { hunger: 2, grudge: 3, affection: 2 }
-  :anseau  => Heart { hunger: 3, grudge: 3, affection: 3 }
-  :berthe  => Heart { hunger: 2, grudge: 4, affection: 3 }
-  :mahaut  => Heart { hunger: 5, grudge: 1, affection: 3 }
-  :guillot => Heart { hunger: 3, grudge: 1, affection: 3 }
-  :ysabeau => Heart { hunger: 2, grudge: 1, affection: 4 }
+  :raoul   => Heart { hunger: 3, grudge: 2, affection: 3 }
+  :jehanne => Heart { hunger: 2, grudge: 3, affection: 3 }
+  :anseau  => Heart { hunger: 3, grudge: 2, affection: 3 }
+  :berthe  => Heart { hunger: 1, grudge: 3, affection: 3 }
+  :mahaut  => Heart { hunger: 5, grudge: 1, affection: 4 }
+  :guillot => Heart { hunger: 3, grudge: 1, affection: 4 }
+  :ysabeau => Heart { hunger: 1, grudge: 1, affection: 5 }
 }
 
 // A stir raises or lowers one feeling in everyone that it reaches.

@@ -22,16 +22,17 @@ test "a feeling stops at nothing and at its strongest" {
   var jury = Jury.at_dawn()
   jury.feel(:hunger(:everyone, -3))
   jury.feel(:grudge(:traders, 9))
-  expect jury.heart(:odo) == Heart { hunger: 0, grudge: 12, affection: 2 }
+  expect jury.heart(:odo) == Heart { hunger: 0, grudge: 12, affection: 1 }
 }
 
 test "the room's mood is its strongest feeling" {
   var jury = Jury.at_dawn()
-  expect jury.mood() == :grudge
-  jury.feel(:hunger(:poor, 1))
-  expect jury.mood() == :grudge  // Both now come to 25.
+
+  // At dawn, hunger comes to 20, grudge to 23 and affection to 28.
+  expect jury.mood() == :affection
+  jury.feel(:grudge(:poor, 2))
+  jury.feel(:hunger(:everyone, 1))
+  expect jury.mood() == :grudge  // Both now come to 29.
   jury.feel(:hunger(:only(:odo), 1))
   expect jury.mood() == :hunger
-  jury.feel(:affection(:merry, 1))
-  expect jury.mood() == :affection
 }
