@@ -74,3 +74,77 @@ pub fn Trial.choice(self, factor: Factor) -> Choice {
 }
 
 pub fn Trial.label(self, factor: Factor) -> Text { factor.label_of(@choice(factor)) }
+
+pub fn Trial.changed(self, factor: Factor, choice: Choice) -> Trial {
+  match factor {
+    :weather => Trial { ..self, weather: Weather.all[choice] }
+    :judge => Trial { ..self, judge: Judge.all[choice] }
+    :witness => Trial { ..self, witness: Witness.all[choice] }
+    :advocate => Trial { ..self, advocate: Advocate.all[choice] }
+    :antic => Trial { ..self, antic: Antic.all[choice] }
+  }
+}
+
+// The number of things in which two trials differ.
+pub fn Trial.distance_to(self, other: Trial) -> Int {
+  differences = [
+    @weather != other.weather,
+    @judge != other.judge,
+    @witness != other.witness,
+    @advocate != other.advocate,
+    @antic != other.antic,
+  ]
+  differences.count(differs => differs)
+}
+
+// For two trials that differ in one thing, this is that thing.
+pub fn Trial.first_difference(self, other: Trial) -> Factor {
+  claim if @distance_to(other) == 1 { other == @changed(result, other.choice(result)) }
+
+  if @weather != other.weather { return :weather }
+  if @judge != other.judge { return :judge }
+  if @witness != other.witness { return :witness }
+  if @advocate != other.advocate { :advocate } else { :antic }
+}
+
+// The trials that are like this one in all but the given factor. That includes this one.
+fn Trial.variations(self, factor: Factor) -> List<Trial> {
+  claim result.size == 10 and every choice in 0..10 { result[choice] == @changed(factor, choice) }
+
+  List.filled_by(10, choice => @changed(factor, choice))
+}
+
+pub fn Trial.neighbors(self) -> List<Trial> {
+  claim every other in result { @distance_to(other) == 1 }
+  claim every other: Trial {
+    if @distance_to(other) == 1 { result.has(other) }
+  }
+
+  var near = List<Trial>()
+  for done, factor in Factor.all {
+    invariant every other: Trial {
+      every earlier: Factor {
+        if Int(earlier) < done and other == @changed(earlier, other.choice(earlier)) {
+          near.has(other)
+        }
+      }
+    }
+
+    varied = @variations(factor)
+    prove every other: Trial {
+      if other == @changed(factor, other.choice(factor)) {
+        varied[other.choice(factor)] == other and varied.has(other)
+      }
+    }
+
+    near.extend(varied)
+  }
+
+  prove every other: Trial {
+    if @distance_to(other) == 1 { near.has(other) }
+  } by {
+    prove other == @changed(@first_difference(other), other.choice(@first_difference(other)))
+  }
+
+  near.filter(other => @distance_to(other) == 1)
+}

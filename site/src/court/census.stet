@@ -1,0 +1,72 @@
+// The votes in all hundred thousand trials, and the search for what might have saved her.
+import ./hearing { hold }
+import ./jury { Votes, majority }
+import ./trial { Factor, Trial, TrialNumber, each_combination_has_one_number, trial_count }
+
+fn votes_in(number: TrialNumber) -> Votes { hold(Trial.numbered(number)).votes_for_mercy() }
+
+pub type Census { tallies: List<Votes> }
+  claim @tallies.size == trial_count
+  claim every number in 0..trial_count { @tallies[number] == votes_in(number) }
+
+pub fn Census.new() -> Census {
+  var tallies = List<Votes>()
+  for number in 0..trial_count { tallies.push(votes_in(number)) }
+  Census { tallies }
+}
+
+pub fn Census.votes(self, trial: Trial) -> Votes {
+  claim result == hold(trial).votes_for_mercy()
+
+  @tallies[trial.number()]
+}
+
+pub fn Census.goes_home(self, trial: Trial) -> Bool {
+  claim result == hold(trial).acquits()
+
+  @votes(trial) >= majority
+}
+
+// Every trial that differs from this one in just one thing, and ends with her going home.
+pub fn Census.rescues(self, trial: Trial) -> List<Trial> {
+  claim every other in result { trial.distance_to(other) == 1 and @goes_home(other) }
+
+  // So an empty answer really does mean that no single change would have helped.
+  claim every other: Trial {
+    if trial.distance_to(other) == 1 and @goes_home(other) { result.has(other) }
+  }
+
+  trial.neighbors().filter(other => @goes_home(other))
+}
+
+// The acquittal that takes the fewest changes to reach, for when one change isn't enough.
+pub fn Census.nearest_mercy(self, trial: Trial) -> Trial? {
+  claim if result is some(nearest) { @goes_home(nearest) }
+  claim every other: Trial {
+    if @goes_home(other) {
+      result is some(nearest) and trial.distance_to(nearest) <= trial.distance_to(other)
+    }
+  }
+
+  var best: Trial? = none
+  for number in 0..trial_count {
+    invariant every seen: Trial {
+      if seen.number() < number and @tallies[seen.number()] >= majority {
+        best is some(nearest) and trial.distance_to(nearest) <= trial.distance_to(seen)
+      }
+    }
+
+    other = Trial.numbered(number)
+    prove every seen: Trial {
+      if seen.number() == number { seen == other }
+    } by {
+      each_combination_has_one_number(seen, number)
+    }
+
+    if not @goes_home(other) { continue }
+    if best is some(nearest) and trial.distance_to(nearest) <= trial.distance_to(other) { continue }
+    best = other
+  }
+
+  best
+}
