@@ -1,0 +1,38 @@
+import ../court/trial { trial_count }
+
+const rose = Glazing()
+
+test "a light's thousand shards cover it exactly" {
+  for tier in Tier.all {
+    expect rose.shards(tier).size == 1000
+    covered = rose.shards(tier).sum(shard => shard.outline.area())
+    expect covered.is_near(tier.form.outline().area(), 1e-10)
+  }
+}
+
+test "every trial has a shard of its own, which is found again by pointing at it" {
+  set_time_limit(120s)
+  for number in 0..trial_count {
+    trial = Trial.numbered(number)
+    expect rose.trial_at(rose.shard_of(trial).room.center) == trial
+  }
+}
+
+test "a shard is found right up to its corners" (trial: Trial) {
+  shard = rose.shard_of(trial)
+  for corner in shard.outline.corners {
+    expect rose.trial_at(corner.toward(shard.room.center, 0.01)) == trial
+  }
+}
+
+test "no shard is too thin for its scene" {
+  for tier in Tier.all {
+    for shard in rose.shards(tier) { expect shard.room.radius > 0.3 * shard.outline.area().sqrt() }
+  }
+}
+
+test "the hub, the mullions and the wall hold no trials" {
+  expect rose.trial_at(Point(0.0, 0.0)) is none
+  expect rose.trial_at(Point(0.0, -0.5)) is none
+  expect rose.trial_at(Point(2.0, 0.0)) is none
+}
