@@ -70,3 +70,6 @@ pub fn Census.nearest_mercy(self, trial: Trial) -> Trial? {
 
   best
 }
+
+// The trials are all held when the page is built, so that it opens at once.
+pub const every_trial = Census()

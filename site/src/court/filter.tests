@@ -1,7 +1,7 @@
 import ./cast { Advocate, Judge, Witness }
+import ./census { every_trial }
 import ./hearing { hold }
 
-const outcomes = Census()
 const rain = Pick { factor: :weather, choice: 1 }
 const snow = Pick { factor: :weather, choice: 8 }
 const asleep = Pick { factor: :antic, choice: 4 }
@@ -24,14 +24,14 @@ test "tallies agree with holding the trials one by one" {
   }
 
   filter = Filter { picks: [rain, asleep] }
-  expect filter.tally_by(:judge, outcomes) == expected
-  expect filter.tally(outcomes)
+  expect filter.tally_by(:judge, every_trial) == expected
+  expect filter.tally(every_trial)
     == Tally { trials: 1000, acquittals: expected.sum(tally => tally.acquittals) }
 }
 
 test "a factor's own picks don't hide its other choices" {
-  expect Filter { picks: [rain] }.tally_by(:weather, outcomes)
-    == Filter {}.tally_by(:weather, outcomes)
+  expect Filter { picks: [rain] }.tally_by(:weather, every_trial)
+    == Filter {}.tally_by(:weather, every_trial)
 }
 
 expect Tally { trials: 1000, acquittals: 0 }.percent() == "0%"
