@@ -1,7 +1,6 @@
 // The canvas that the window is drawn on.
 import browser
-import ./paint/glass { Glass }
-import ./paint/pen { pen_of }
+import ./paint/painter { Painter }
 import ./paint/sight { Sight }
 import ./rose/camera { Camera, Frame }
 import ./rose/glazing { Glazing }
@@ -11,9 +10,8 @@ fn keep_painted(canvas: HTMLCanvasElement) {
   canvas.width = frame.width
   canvas.height = frame.height
   sight = Sight { camera: Camera {}, frame }
-  var glass = Glass(Glazing())
-  while not glass.refresh(sight) { _ = await Window.next_frame() }
-  glass.paint(pen_of(canvas), sight)
+  var painter = Painter(canvas, Glazing())
+  while not painter.paint(sight) { _ = await Window.next_frame() }
 }
 
 pub view Stage() {

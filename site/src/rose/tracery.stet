@@ -3,7 +3,9 @@
 import math { pi, tau }
 import ./geometry { Bounds, Point, Polygon, polar }
 
-pub const rose_radius = 1.25
+pub const hub_radius = 0.128
+pub const rim_radius = 1.17
+pub const rose_radius = 1.245
 pub const petal_angle = tau / 10.0
 
 // A form is drawn along the x axis, at its real distance from the center, and then turned into
@@ -88,3 +90,20 @@ fn plan_lights() -> List<Light> {
 
 // A light's position here is the first two digits of its trials' numbers.
 pub const lights = plan_lights()
+
+// A foil is a small flower of red and green glass that fills a gap in the stone. It's only an
+// ornament, and holds no trials. Every petal has the same ones.
+pub data Foil { distance: F64, place: F64, radius: F64, lobes: Int }
+
+pub const foils = [
+  Foil { distance: 0.352, place: 0.5, radius: 0.021, lobes: 3 },
+  Foil { distance: 0.574, place: 0.0, radius: 0.018, lobes: 3 },
+  Foil { distance: 0.574, place: 0.5, radius: 0.018, lobes: 3 },
+  Foil { distance: 0.832, place: 0.0, radius: 0.03, lobes: 4 },
+  Foil { distance: 0.842, place: 0.5, radius: 0.04, lobes: 4 },
+  Foil { distance: 1.072, place: 0.5, radius: 0.078, lobes: 6 },
+  Foil { distance: 1.122, place: 0.29, radius: 0.031, lobes: 3 },
+  Foil { distance: 1.122, place: -0.29, radius: 0.031, lobes: 3 },
+]
+
+pub fn Foil.angle(self, petal: Int) -> F64 { angle_of_petal(petal) + @place * petal_angle }

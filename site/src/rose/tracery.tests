@@ -16,3 +16,13 @@ test "every light is convex, which cutting its glass relies on" (tier: Tier) {
   outline = tier.form.outline()
   expect outline.corners.all(corner => outline.depth_of(corner) > -1e-12)
 }
+
+test "no ornament hides a trial" {
+  for light in lights {
+    outline = light.tier.form.outline().turned(light.angle)
+    expect outline.depth_of(Point(0.0, 0.0)) < -hub_radius
+    for foil in foils {
+      expect outline.depth_of(polar(foil.distance, foil.angle(0))) < -foil.radius
+    }
+  }
+}
