@@ -2,7 +2,7 @@
 import browser
 import math { pi, tau }
 import ../court/cast { Judge }
-import ../rose/geometry { Point, polar }
+import ../rose/geometry { Point, origin, polar }
 import ../rose/tracery {
   Foil, angle_of_petal, foils, hub_radius, lights, petal_angle, rim_radius, rose_radius,
 }
@@ -10,7 +10,6 @@ import ./colors { lead }
 import ./pen { Pen, add_circle, path_of }
 import ./sight { Sight }
 
-const origin = Point(0.0, 0.0)
 const limestone = "#18151b"
 
 pub type Stone {

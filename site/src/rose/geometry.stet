@@ -4,6 +4,8 @@ pub data Point { x: F64, y: F64 }
 
 pub fn Point.new(x: F64, y: F64) -> Point { Point { x, y } }
 
+pub const origin = Point(0.0, 0.0)
+
 pub fn polar(radius: F64, angle: F64) -> Point { Point(radius * angle.cos(), radius * angle.sin()) }
 
 pub fn Point.distance_to(self, other: Point) -> F64 {
