@@ -1,19 +1,66 @@
-// The canvas that the window is drawn on.
+// The canvas that the window is drawn on, and the gestures that move about it.
 import browser
+import extra/gestures
+import extra/zoomable/buttons { Buttons }
 import ./paint/painter { Painter }
 import ./paint/sight { Sight }
-import ./rose/camera { Camera, Frame }
-import ./rose/glazing { Glazing }
+import ./rose/camera { Frame, deepest_zoom }
+import ./visit
+
+// Any more pixels than this would slow the painting, and nobody would see the difference.
+const finest_pixel_ratio = 2.0
+
+live sight = Sight { camera: visit.camera, frame: visit.frame, filter: visit.filter }
+
+fn measure(canvas: HTMLCanvasElement) {
+  visit.resize(Frame {
+    width: F64(max(canvas.client_width, 1)),
+    height: F64(max(canvas.client_height, 1)),
+    pixel_ratio: window.device_pixel_ratio.clamp(1.0, finest_pixel_ratio),
+  })
+}
 
 fn keep_painted(canvas: HTMLCanvasElement) {
-  frame = Frame { width: F64(canvas.client_width), height: F64(canvas.client_height) }
-  canvas.width = frame.width
-  canvas.height = frame.height
-  sight = Sight { camera: Camera {}, frame }
-  var painter = Painter(canvas, Glazing())
-  while not painter.paint(sight) { _ = await Window.next_frame() }
+  measure(canvas)
+  ResizeObserver(_ => measure(canvas)).observe(canvas)
+  var painter = Painter(canvas, visit.glazing)
+  loop {
+    _ = await Window.next_frame()
+    painted = copy @sight
+    if painter.paint(painted, visit.glazing) { await until @sight != painted }
+  }
+}
+
+fn steer_by_key(event: KeyEvent) {
+  motion = gestures.key(event, visit.frame.width, visit.frame.height) else return
+  event.prevent_default()
+  visit.steer(motion)
 }
 
 pub view Stage() {
-  <canvas aria-label="The rose window" on.mount={await keep_painted(element)}></canvas>
+  var pointers = gestures.Pointers.new()
+
+  <div class="stage">
+    <canvas
+      tabindex="0"
+      role="img"
+      aria-label="The rose window. The arrow keys move it, and plus and minus zoom."
+      on.mount={await keep_painted(element)}
+      on.pointerdown={if event.button == 0 { @pointers.press(event) }}
+      on.pointermove={if @pointers.move(event) is some(motion) { visit.steer(motion) }}
+      on.pointerup={@pointers.lift(event)}
+      on.pointercancel={@pointers.cancel(event)}
+      on.wheel={
+        event.prevent_default()
+        visit.steer(gestures.wheel(event, always_zooms: true))
+      }
+      on.keydown={steer_by_key(event)}
+    ></canvas>
+    // It's a long way down to one shard, so each press counts twice.
+    <Buttons
+      can_zoom_in={visit.camera.zoom < deepest_zoom}
+      can_zoom_out={visit.camera.zoom > 1.0}
+      on.zoom={visit.zoom_by(value * value)}
+    />
+  </div>
 }

@@ -5,6 +5,9 @@ import ../court/trial { TrialNumber }
 
 pub const lead = "#0d0b12"
 
+// This is laid over an ornament or a scene to dim it.
+pub const veil = "#0d0b12a8"
+
 // Glass comes from several pots, and no two are quite alike.
 const pots = 7
 
@@ -19,6 +22,14 @@ fn mix(votes: Int, pot: Int) -> Text {
 
 const palette = List.filled_by((jury_size + 1) * pots, at => mix(at / pots, at % pots))
 
-pub fn glass_color(number: TrialNumber, votes: Votes) -> Str {
+// Dimmed glass keeps just enough of its color to tell the verdict from close up.
+const dim_gold = "#2a2316"
+const dim_blue = "#0f142e"
+
+pub fn glass_color(number: TrialNumber, votes: Votes, is_lit: Bool) -> Str {
+  if not is_lit {
+    return if votes >= majority { dim_gold } else { dim_blue }
+  }
+
   palette[votes * pots + number * 7919 % 1009 % pots]
 }

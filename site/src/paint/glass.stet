@@ -1,71 +1,89 @@
 // Paints the shards. A hundred thousand are too many for one frame, so each light is painted onto a
-// tile of its own, a few at a time, and the frame is put together from the tiles.
+// tile of its own, a few at a time, and a distant view is put together from the tiles. From close
+// up, few enough are in view to paint them one by one.
 import browser
 import ../court/census { every_trial }
+import ../court/filter { Filter }
+import ../court/trial { Trial }
+import ../rose/cutting { Shard, shards_per_light }
 import ../rose/glazing { Glazing, trial_in }
-import ../rose/tracery { Tier, lights }
+import ../rose/tracery { Light, Tier, lights }
 import ./colors { glass_color }
 import ./pen { Pen, path_of, spare_canvas }
 import ./sight { Sight }
 
-const tiles_a_frame = 5
+const tiles_a_frame = 4
+const close_zoom = 9.0
 
 // Going from the hub outward makes the light seem to spread through the window.
 const painting_order =
   List.filled_by(lights.size, index => index).sorted_by(index => Int(lights[index].tier))
 
-type Tile { picture: HTMLCanvasElement, sharpness: F64 }
+type Tile { picture: HTMLCanvasElement, sharpness: F64, filter: Filter }
 
 pub type Glass { shapes: List<List<Path2D>>, tiles: List<Tile?> }
 
 pub fn Glass.new(glazing: Glazing) -> Glass {
   Glass {
-    shapes: Tier.all.map(tier => glazing.shards(tier).map(shard => path_of(shard.outline))),
+    shapes: Tier.all.map(tier => glazing.shards(tier).map(shard => path_of(shard.inside_lead()))),
     tiles: List.filled(lights.size, none),
   }
 }
 
-fn Glass.paint_tile(self, index: Int, sharpness: F64) -> Tile {
+// The pen has to be turned to the light's angle already.
+fn Glass.paint_shard(self, pen: Pen, light: Light, trial: Trial, filter: Filter) {
+  pen.fill_style = glass_color(trial.number(), every_trial.votes(trial), filter.allows(trial))
+  pen.fill(@shapes[Int(light.tier)][trial.number() % shards_per_light])
+}
+
+fn Glass.paint_tile(self, index: Int, sharpness: F64, filter: Filter) -> Tile {
   light = lights[index]
   box = light.bounds
   pen = spare_canvas((box.right - box.left) * sharpness, (box.bottom - box.top) * sharpness)
   pen.scale(sharpness, sharpness)
   pen.translate(-box.left, -box.top)
   pen.rotate(light.angle)
-  for shard_index, shape in @shapes[Int(light.tier)] {
-    trial = trial_in(index, shard_index)
-    pen.fill_style = glass_color(trial.number(), every_trial.votes(trial))
-    pen.fill(shape)
-  }
+  for shard in 0..shards_per_light { @paint_shard(pen, light, trial_in(index, shard), filter) }
+  Tile { picture: pen.canvas, sharpness, filter }
+}
 
-  Tile { picture: pen.canvas, sharpness }
+// Tiles come in two sizes. Only those in a zoomed view are the larger, which bounds their memory.
+fn sharpness_for(light: Light, sight: Sight) -> F64 {
+  is_magnified = sight.camera.zoom > 2.2 and light.bounds.overlaps(sight.bounds())
+  sight.frame.fitted_scale() * sight.frame.pixel_ratio * (if is_magnified { 6.0 } else { 2.0 })
 }
 
 // Repaints a few of the tiles that are out of date, and returns whether that was all of them.
 pub fn Glass.refresh(edit self, sight: Sight) -> Bool {
   var repainted = 0
   for index in painting_order {
-    sharpness = 2.0 * sight.sharpness()
-    if @tiles[index] is some(tile) and tile.sharpness == sharpness { continue }
+    sharpness = sharpness_for(lights[index], sight)
+    if @tiles[index] is some(tile) and tile.sharpness == sharpness and tile.filter == sight.filter {
+      continue
+    }
+
     if repainted == tiles_a_frame { return false }
-    @tiles[index] = @paint_tile(index, sharpness)
+    @tiles[index] = @paint_tile(index, sharpness, sight.filter)
     repainted += 1
   }
 
   true
 }
 
-pub fn Glass.paint(self, pen: Pen, sight: Sight) {
-  sight.aim(pen)
+pub fn Glass.paint(self, pen: Pen, sight: Sight, glazing: Glazing) {
+  view = sight.bounds()
   for index, light in lights {
-    tile = @tiles[index] else continue
-    (width, height) = (F64(tile.picture.width), F64(tile.picture.height))
-    pen.draw_image(
-      tile.picture,
-      light.bounds.left,
-      light.bounds.top,
-      width / tile.sharpness,
-      height / tile.sharpness,
-    )
+    if not light.bounds.overlaps(view) { continue }
+    sight.aim(pen)
+    if sight.camera.zoom >= close_zoom {
+      pen.rotate(light.angle)
+      for (trial, _) in glazing.in_view(index, view) {
+        @paint_shard(pen, light, trial, sight.filter)
+      }
+    } else if @tiles[index] is some(tile) {
+      pen.translate(light.bounds.left, light.bounds.top)
+      pen.scale(1.0 / tile.sharpness, 1.0 / tile.sharpness)
+      pen.draw_image(tile.picture, 0, 0)
+    }
   }
 }

@@ -20,11 +20,11 @@ pub fn Painter.new(canvas: HTMLCanvasElement, glazing: Glazing) -> Painter {
 }
 
 // Returns false if the picture needs more frames to be complete.
-pub fn Painter.paint(edit self, sight: Sight) -> Bool {
+pub fn Painter.paint(edit self, sight: Sight, glazing: Glazing) -> Bool {
   is_complete = @glass.refresh(sight)
   @wipe(sight)
   @stone.paint(@pen, sight)
-  @glass.paint(@pen, sight)
+  @glass.paint(@pen, sight, glazing)
   @add_glow(0.5 - 0.06 * sight.camera.zoom)
   is_complete
 }

@@ -1,10 +1,11 @@
 import browser
+import ../court/filter { Filter }
 import ../rose/camera { Camera, Frame }
 import ../rose/geometry { Bounds, Point }
 import ./pen { Pen }
 
 // All that decides what the canvas shows.
-pub data Sight { camera: Camera, frame: Frame }
+pub data Sight { camera: Camera, frame: Frame, filter: Filter }
 
 pub fn Sight.bounds(self) -> Bounds { @camera.in_view(@frame) }
 

@@ -6,7 +6,7 @@ import ../rose/geometry { Point, origin, polar }
 import ../rose/tracery {
   Foil, angle_of_petal, foils, hub_radius, lights, petal_angle, rim_radius, rose_radius,
 }
-import ./colors { lead }
+import ./colors { lead, veil }
 import ./pen { Pen, add_circle, path_of }
 import ./sight { Sight }
 
@@ -103,6 +103,7 @@ pub fn Stone.paint(self, pen: Pen, sight: Sight) {
   glaze(pen, @leaves, "#1c6b4c")
   glaze(pen, @lobes, "#83122b")
   glaze(pen, @pearls, "#b9c6cf")
+  if not sight.filter.picks.is_empty() { glaze(pen, @openings, veil) }
   for judge in Judge.all {
     inscribe(pen, judge.label.upper_ascii(), angle_of_petal(Int(judge)))
   }

@@ -8,7 +8,7 @@ pub data Frame { width: F64, height: F64, pixel_ratio: F64 = 1.0 }
 pub fn Frame.middle(self) -> Point { Point(@width / 2.0, @height / 2.0) }
 
 // The pixels to each of the window's units, when all of it just fits.
-fn Frame.fitted_scale(self) -> F64 { 0.49 * min(@width, @height) / rose_radius }
+pub fn Frame.fitted_scale(self) -> F64 { 0.49 * min(@width, @height) / rose_radius }
 
 // `center` is the point of the window in the middle of the frame. A zoom of 1 shows all of it.
 pub data Camera { center: Point = origin, zoom: F64 = 1.0 }

@@ -12,6 +12,11 @@ const evening_rounds = 7
 // `room` is the circle inside the shard where its scene goes.
 pub data Shard { seed: Point, outline: Polygon, room: Circle }
 
+// The glass that shows, once the lead has covered its edges.
+pub fn Shard.inside_lead(self) -> Polygon {
+  Polygon { corners: @outline.corners.map(corner => corner.toward(@room.center, 0.055)) }
+}
+
 // Returns the seeds in the order of their trials.
 pub fn sow(form: Form) -> List<Point> {
   outline = form.outline()

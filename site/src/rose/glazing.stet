@@ -1,7 +1,7 @@
 // Where each trial's shard is in the window, and which trial is at each place.
 import ../court/trial { Trial }
 import ./cutting { Shard, cut, shards_per_light, sow }
-import ./geometry { Circle, Point }
+import ./geometry { Bounds, Circle, Point }
 import ./tracery { Tier, lights }
 
 const seeds = Tier.all.map(tier => sow(tier.form))
@@ -30,6 +30,18 @@ pub fn Glazing.shard_of(self, trial: Trial) -> Shard {
   }
 }
 
+// Returns the trial at a point, or one close by if there's only stone there.
+pub fn Glazing.trial_near(self, point: Point) -> Trial {
+  depths = lights.map(light => light.tier.form.outline().depth_of(point.turned(-light.angle)))
+  var index = 0
+  for other, depth in depths {
+    if depth > depths[index] + 1e-9 { index = other }
+  }
+
+  light = lights[index]
+  trial_in(index, nearest_to(point.turned(-light.angle), @shards(light.tier)))
+}
+
 // Returns none for stone, and for anywhere outside the window.
 pub fn Glazing.trial_at(self, point: Point) -> Trial? {
   for index, light in lights {
@@ -50,4 +62,23 @@ fn nearest_to(point: Point, shards: [Shard]) -> Int {
   }
 
   nearest
+}
+
+// No corner of a shard is further than this from its center.
+const widest_reach = 0.006
+
+// The trials of one light whose shards may reach into the view, each with the room for its scene.
+pub fn Glazing.in_view(self, light_index: Int, view: Bounds) -> List<(Trial, Circle)> {
+  light = lights[light_index]
+  var found = List<(Trial, Circle)>()
+  if not light.bounds.overlaps(view) { return found }
+  near = view.grown(widest_reach)
+  for index, shard in @shards(light.tier) {
+    center = shard.room.center.turned(light.angle)
+    if near.contains(center) {
+      found.push((trial_in(light_index, index), Circle { ..shard.room, center }))
+    }
+  }
+
+  found
 }

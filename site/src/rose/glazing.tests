@@ -36,3 +36,24 @@ test "the hub, the mullions and the wall hold no trials" {
   expect rose.trial_at(Point(0.0, -0.5)) is none
   expect rose.trial_at(Point(2.0, 0.0)) is none
 }
+
+test "a shard is in view if even one of its corners is" {
+  for tier in Tier.all {
+    for shard in rose.shards(tier) {
+      expect shard.outline.corners.all(
+        corner => corner.distance_to(shard.room.center) < widest_reach
+      )
+    }
+  }
+
+  shard = rose.shard_of(Trial.numbered(92_417))
+  corner = shard.outline.corners[0]
+  speck = Bounds { left: corner.x, top: corner.y, right: corner.x, bottom: corner.y }
+  expect rose.in_view(92, speck).has((Trial.numbered(92_417), shard.room))
+  expect rose.in_view(92, speck).size < 12
+}
+
+test "from the hub, the nearest glass is in the first petal's inner light" {
+  expect rose.trial_near(Point(0.0, 0.0)).number() < 1000
+  expect rose.trial_near(Point(0.0, 0.25)) == rose.trial_at(Point(0.0, 0.25))
+}

@@ -1,0 +1,16 @@
+main {
+  display: grid;
+  grid-template: "title nave" auto "controls nave" minmax(0, 1fr) / 22rem minmax(0, 1fr);
+  height: 100dvh;
+  background: var(--night);
+  color: var(--vellum);
+}
+
+header, aside { padding-inline: 1.4rem; border-inline-end: 1px solid var(--rule); background: var(--wall) }
+header { grid-area: title; display: block; padding-top: 1.2rem }
+h1 { margin: 0 0 0.4rem; color: var(--gold); font-size: 1.85rem; font-weight: 400; letter-spacing: 0 }
+header p { margin: 0; color: var(--faded); font-size: 0.95rem; line-height: 1.35 }
+
+aside { grid-area: controls; display: flex; flex-direction: column; gap: 0.4rem; padding-block: 0.6rem 1rem; overflow-y: auto }
+
+.nave { grid-area: nave; position: relative }

@@ -1,0 +1,33 @@
+.count { margin: 0; white-space: nowrap; font-size: 0.98rem }
+.count strong { color: var(--gold); font-size: 1.45rem; font-weight: 400 }
+
+section :global([role=tablist]) { gap: 0; justify-content: space-between }
+section :global([role=tab]) { padding-inline: 0.4rem; font-size: 0.95rem }
+section :global([role=tabpanel]) { display: block; margin: 0; padding: 0.4rem 0 }
+
+.choice {
+  display: grid;
+  grid-template-columns: 9.2rem 1fr 2.4rem;
+  gap: 0.4rem;
+  align-items: center;
+  width: 100%;
+  min-height: 1.7rem;
+  padding: 0 0.4rem;
+  border-radius: var(--radius);
+  text-align: start;
+  cursor: pointer;
+}
+.choice:hover { background: #ffffff10 }
+.choice[aria-pressed=true] { background: #f3c24b24; color: var(--gold); box-shadow: inset 2px 0 var(--gold) }
+
+.bar { display: flex; height: 0.45rem; border-radius: 1px; background: #1c349a; overflow: hidden }
+.bar span { background: var(--gold); transition: width 0.4s }
+.share { color: var(--faded); font-size: 0.85rem; text-align: end }
+
+.picks { display: flex; flex-wrap: wrap; gap: 0.3rem; align-items: center; min-height: 2rem; outline: none }
+.picks p { margin: 0 0.4rem; color: var(--faded); font-size: 0.9rem; font-style: italic }
+.pick { color: var(--gold) }
+
+@media (pointer: coarse) {
+  .choice { min-height: 2.5rem }
+}

@@ -1,0 +1,38 @@
+import test_tabs { BrowserTab, css, role }
+import ./helpers { glow_at, open_window, pixel_over, settle, pinch }
+
+with test_tabs
+
+fn pick(tab: BrowserTab, factor: Factor, label: Str) {
+  tab.click(role(:tab, factor.label))
+  tab.click(css(".choice .name", text: label))
+}
+
+// These figures were counted by a separate script, from a printout of every trial's votes.
+test "the count and the shares follow the filter" {
+  tab = open_window()
+  expect tab.texts(css(".count")) == ["She goes home in 13,137 of 100,000 trials"]
+  expect tab.texts(css(".share")).join(" ") == "11% 31% 16% 6% 10% 8% 3% 12% 15% 20%"
+  pick(tab, :weather, "Rain")
+  expect tab.texts(css(".count")) == ["She goes home in 3,102 of 10,000 trials"]
+  pick(tab, :weather, "Hail")
+  expect tab.texts(css(".count")) == ["She goes home in 3,437 of 20,000 trials"]
+  tab.click("Remove Hail")
+  pick(tab, :antic, "She falls asleep")
+  expect tab.texts(css(".count")) == ["She goes home in 608 of 1,000 trials"]
+  expect tab.texts(css(".share")).join(" ") == "1% 33% 15% 61% 61% 8% 16% 38% 48% 29%"
+  tab.click("Light it all")
+  expect tab.texts(css(".count")) == ["She goes home in 13,137 of 100,000 trials"]
+}
+
+test "a filter dims the other glass, and leaves its own alight" {
+  tab = open_window()
+  (pixel, trial) = pixel_over(tab, true)
+  pinch(tab, pixel, each(7.0, 12.0))  // One view is made of tiles, and the other isn't.
+  pick(tab, :weather, Factor.weather.label_of((trial.choice(:weather) + 1) % 10))
+  settle()
+  expect glow_at(tab, pixel) == :dark
+  pick(tab, :weather, trial.weather.label)
+  settle()
+  expect glow_at(tab, pixel) == :gold
+}

@@ -1,0 +1,59 @@
+// What the page tests share: ways to aim at the window, and to read its glass.
+import test_tabs { BrowserTab, css, open_blank_tab, wait }
+import ./court/hearing { hold }
+import ./court/trial { Trial }
+import ./rose/camera { Camera, Frame }
+import ./rose/geometry { Point }
+import ./rose/glazing { Glazing }
+
+pub fn open_window(address: Str = "/") -> BrowserTab {
+  tab = open_blank_tab()
+  tab.set_frame_rate(10)
+  tab.visit(address)
+  settle()
+  tab
+}
+
+// Waits for any glide to end, and for every tile to be painted.
+pub fn settle() { wait(3.5s) }
+
+pub fn frame_of(tab: BrowserTab) -> Frame {
+  box = tab.bounding_box(css("canvas"))
+  Frame { width: box.width, height: box.height }
+}
+
+// While all of the window shows, a shard is hardly larger than a pixel. This finds a pixel that's
+// well inside one with the given verdict, and returns it with the shard's trial.
+pub fn pixel_over(tab: BrowserTab, goes_home: Bool, row: F64 = 250.0) -> (Point, Trial) {
+  (frame, rose) = (frame_of(tab), Glazing())
+  for column in 300..900 {
+    pixel = Point(F64(column), row)
+    point = Camera {}.point_under(pixel, frame)
+    trial = rose.trial_at(point) else continue
+    room = rose.shard_of(trial).room
+    is_central = room.center.distance_to(point) < room.radius / 2.0
+    if is_central and hold(trial).acquits() == goes_home { return (pixel, trial) }
+  }
+
+  panic("the row has no such shard")
+}
+
+// Spreads two fingers about a pixel. A test's wheel can only turn over the middle of the canvas.
+pub fn pinch(tab: BrowserTab, pixel: Point, growth: F64) {
+  canvas = css("canvas")
+  tab.finger_down(canvas, pixel.x - 10.0, pixel.y)
+  tab.finger_down(canvas, pixel.x + 10.0, pixel.y, finger: 2)
+  tab.finger_move(canvas, pixel.x - 10.0 * growth, pixel.y)
+  tab.finger_move(canvas, pixel.x + 10.0 * growth, pixel.y, finger: 2)
+  tab.finger_up()
+  tab.finger_up(finger: 2)
+  settle()
+}
+
+pub type Glow = gold | blue | dark
+
+pub fn glow_at(tab: BrowserTab, pixel: Point) -> Glow {
+  color = tab.color_at(css("canvas"), pixel.x, pixel.y)
+  if max(color.r, color.b) < 90 { return :dark }
+  if color.r > color.b { :gold } else { :blue }
+}

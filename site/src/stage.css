@@ -1,0 +1,4 @@
+.stage { position: relative; height: 100%; background: radial-gradient(closest-side, #171a38, var(--night) 130%) }
+
+canvas { display: block; width: 100%; height: 100%; cursor: pointer; touch-action: none; outline-offset: -2px }
+canvas:active { cursor: grabbing }
