@@ -3,12 +3,13 @@ import browser
 import ../rose/glazing { Glazing }
 import ./glass { Glass }
 import ./pen { Pen, pen_of, spare_canvas }
+import ./scenes { Scenes }
 import ./sight { Sight }
 import ./stone { Stone }
 
 const glow_size = 160.0
 
-pub type Painter { pen: Pen, glow: Pen, stone: Stone, glass: Glass }
+pub type Painter { pen: Pen, glow: Pen, stone: Stone, glass: Glass, scenes: Scenes }
 
 pub fn Painter.new(canvas: HTMLCanvasElement, glazing: Glazing) -> Painter {
   Painter {
@@ -16,6 +17,7 @@ pub fn Painter.new(canvas: HTMLCanvasElement, glazing: Glazing) -> Painter {
     glow: spare_canvas(glow_size, glow_size),
     stone: Stone(),
     glass: Glass(glazing),
+    scenes: Scenes(),
   }
 }
 
@@ -25,6 +27,7 @@ pub fn Painter.paint(edit self, sight: Sight, glazing: Glazing) -> Bool {
   @wipe(sight)
   @stone.paint(@pen, sight)
   @glass.paint(@pen, sight, glazing)
+  @scenes.paint(@pen, sight)
   @add_glow(0.5 - 0.06 * sight.camera.zoom)
   is_complete
 }
@@ -35,6 +38,7 @@ fn Painter.wipe(self, sight: Sight) {
   height = (sight.frame.height * sight.frame.pixel_ratio).round()
   if F64(canvas.width) != width { canvas.width = width }
   if F64(canvas.height) != height { canvas.height = height }
+  @pen.image_smoothing_quality = :medium
   @pen.reset_transform()
   @pen.clear_rect(0, 0, width, height)
 }

@@ -1,0 +1,118 @@
+// Paints the leaded scenes.
+import browser
+import ../art/piece { Finish, Piece, ink }
+import ../art/scene { Layer, scene_radius }
+import ../rose/geometry { Circle, origin }
+import ../rose/tracery { hub_radius }
+import ./colors { veil }
+import ./pen { Pen, add_circle, spare_canvas }
+import ./sight { Sight }
+
+const lead_width = 1.3
+
+// A scene that's no wider than this on the screen is stamped from ready-made pictures of its
+// layers, since hundreds may be in view. A larger one is drawn piece by piece, to keep it sharp.
+const stamp_size = 224.0
+
+type Shape { path: Path2D, color: Text, finish: Finish }
+type Drawing { shapes: List<Shape>, stamp: HTMLCanvasElement }
+
+fn shape_of(piece: Piece) -> Shape {
+  (base, right, down) = (piece.placement.base, piece.placement.right, piece.placement.down)
+  path = Path2D()
+  path.add_path(
+    Path2D(piece.path),
+    a: right.x,
+    b: right.y,
+    c: down.x,
+    d: down.y,
+    e: base.x,
+    f: base.y,
+  )
+  Shape { path, color: piece.color, finish: piece.finish }
+}
+
+fn draw(pen: Pen, shapes: [Shape]) {
+  pen.line_join = :round
+  pen.line_cap = :round
+  for shape in shapes {
+    match shape.finish {
+      :glass => {
+        pen.fill_style = shape.color
+        pen.fill(shape.path)
+        pen.stroke_style = ink
+        pen.line_width = lead_width
+      }
+      :line(width) => {
+        pen.stroke_style = shape.color
+        pen.line_width = width
+      }
+    }
+
+    pen.stroke(shape.path)
+  }
+}
+
+fn Drawing.new(layer: Layer) -> Drawing {
+  shapes = layer.picture().map(piece => shape_of(piece))
+  pen = spare_canvas(stamp_size, stamp_size)
+  middle = stamp_size / 2.0
+  pen.set_transform(middle / scene_radius, 0, 0, middle / scene_radius, middle, middle)
+  draw(pen, shapes)
+  Drawing { shapes, stamp: pen.canvas }
+}
+
+pub type Scenes { drawings: Map<Layer, Drawing> }
+
+pub fn Scenes.new() -> Scenes { Scenes { drawings: Map() } }
+
+fn Scenes.paint_one(
+  edit self,
+  pen: Pen,
+  sight: Sight,
+  layers: [Layer],
+  room: Circle,
+  is_lit: Bool,
+) {
+  sight.aim(pen)
+  pen.transform(
+    room.radius / scene_radius,
+    0,
+    0,
+    room.radius / scene_radius,
+    room.center.x,
+    room.center.y,
+  )
+  is_small = 2.0 * room.radius * sight.sharpness() <= stamp_size
+  for layer in layers {
+    if not @drawings.has(layer) { @drawings[layer] = Drawing(layer) }
+    drawing = @drawings.get(layer) else panic("it has just been added")
+    if is_small {
+      pen.draw_image(
+        drawing.stamp,
+        -scene_radius,
+        -scene_radius,
+        2.0 * scene_radius,
+        2.0 * scene_radius,
+      )
+    } else {
+      draw(pen, drawing.shapes)
+    }
+  }
+
+  if not is_lit { dim(pen) }
+}
+
+fn dim(pen: Pen) {
+  cover = Path2D()
+  add_circle(cover, origin, scene_radius)
+  pen.fill_style = veil
+  pen.fill(cover)
+}
+
+pub fn Scenes.paint(edit self, pen: Pen, sight: Sight) {
+  if sight.bounds().grown(hub_radius).contains(origin) {
+    hub = Circle { center: origin, radius: hub_radius }
+    @paint_one(pen, sight, [:emblem], hub, sight.filter.picks.is_empty())
+  }
+}
