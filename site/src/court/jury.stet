@@ -117,6 +117,8 @@ pub fn Jury.feel(edit self, stir: Stir) {
   for seat, juror in Juror.all { @hearts[seat] = @hearts[seat].stirred(juror, stir) }
 }
 
+pub fn Jury.merciful(self) -> List<Juror> { Juror.all.filter(juror => @heart(juror).is_merciful()) }
+
 pub type Votes = Int where 0 <= it <= jury_size
 
 pub fn Jury.votes_for_mercy(self) -> Votes { @hearts.count(heart => heart.is_merciful()) }

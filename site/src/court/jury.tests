@@ -1,8 +1,4 @@
-fn merciful(jury: Jury) -> List<Juror> {
-  Juror.all.filter(juror => jury.heart(juror).is_merciful())
-}
-
-expect merciful(Jury.at_dawn()) == [:ysabeau]
+expect Jury.at_dawn().merciful() == [:ysabeau]
 
 test "affection has to outweigh hunger and grudge, and a tie isn't enough" {
   expect not Heart { hunger: 2, grudge: 3, affection: 5 }.is_merciful()
@@ -12,7 +8,7 @@ test "affection has to outweigh hunger and grudge, and a tie isn't enough" {
 test "four votes banish her and five send her home" {
   var jury = Jury.at_dawn()
   jury.feel(:affection(:poor, 4))
-  expect merciful(jury) == [:anseau, :mahaut, :guillot, :ysabeau]
+  expect jury.merciful() == [:anseau, :mahaut, :guillot, :ysabeau]
   expect not jury.acquits()
   jury.feel(:grudge(:only(:berthe), -4))
   expect jury.votes_for_mercy() == 5 and jury.acquits()

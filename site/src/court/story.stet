@@ -76,7 +76,7 @@ pub fn verdict_of(jury: Jury) -> Text {
 }
 
 pub fn ending_of(jury: Jury) -> Text {
-  friends = list_names(Juror.all.filter(juror => jury.heart(juror).is_merciful()))
+  friends = list_names(jury.merciful())
   foes = list_names(Juror.all.filter(juror => not jury.heart(juror).is_merciful()))
   match jury.votes_for_mercy() {
     0 => "Not one hand is raised for her. Perrine goes on filling the trough until autumn."

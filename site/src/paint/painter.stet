@@ -27,7 +27,7 @@ pub fn Painter.paint(edit self, sight: Sight, glazing: Glazing) -> Bool {
   @wipe(sight)
   @stone.paint(@pen, sight)
   @glass.paint(@pen, sight, glazing)
-  @scenes.paint(@pen, sight)
+  @scenes.paint(@pen, sight, glazing)
   @add_glow(0.5 - 0.06 * sight.camera.zoom)
   is_complete
 }

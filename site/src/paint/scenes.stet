@@ -1,14 +1,19 @@
 // Paints the leaded scenes.
 import browser
 import ../art/piece { Finish, Piece, ink }
-import ../art/scene { Layer, scene_radius }
+import ../art/scene { Layer, scene_of, scene_radius }
 import ../rose/geometry { Circle, origin }
-import ../rose/tracery { hub_radius }
+import ../rose/glazing { Glazing }
+import ../rose/tracery { hub_radius, lights }
 import ./colors { veil }
 import ./pen { Pen, add_circle, spare_canvas }
 import ./sight { Sight }
 
 const lead_width = 1.3
+
+// Scenes fade in between these two zooms.
+const faintest_zoom = 28.0
+const clearest_zoom = 40.0
 
 // A scene that's no wider than this on the screen is stamped from ready-made pictures of its
 // layers, since hundreds may be in view. A larger one is drawn piece by piece, to keep it sharp.
@@ -110,9 +115,21 @@ fn dim(pen: Pen) {
   pen.fill(cover)
 }
 
-pub fn Scenes.paint(edit self, pen: Pen, sight: Sight) {
+pub fn Scenes.paint(edit self, pen: Pen, sight: Sight, glazing: Glazing) {
   if sight.bounds().grown(hub_radius).contains(origin) {
     hub = Circle { center: origin, radius: hub_radius }
     @paint_one(pen, sight, [:emblem], hub, sight.filter.picks.is_empty())
   }
+
+  if sight.camera.zoom <= faintest_zoom { return }
+
+  pen.global_alpha = min(1.0, (sight.camera.zoom - faintest_zoom) / (clearest_zoom - faintest_zoom))
+  for index in 0..lights.size {
+    for (trial, room) in glazing.in_view(index, sight.bounds()) {
+      inside_lead = Circle { ..room, radius: 0.95 * room.radius }
+      @paint_one(pen, sight, scene_of(trial), inside_lead, sight.filter.allows(trial))
+    }
+  }
+
+  pen.global_alpha = 1
 }
