@@ -9,7 +9,10 @@
   --vellum: #ece2cd;
   --faded: #b0a693;
   --gold: #f3c24b;
-  --blue: #8fb0ff;
+  --ink: #261c14;
+  --faint-ink: #5f5140;
+  --hunger: #1c6b4c;
+  --grudge: #1c349a;
 
   --radius: 3px;
   --font-size: 1rem;
@@ -18,3 +21,15 @@
 }
 
 body { margin: 0; background: var(--night) }
+
+/* A trial's five acts stand side by side, like the panels under an altarpiece. */
+.acts { display: grid; grid-template-columns: repeat(5, minmax(0, 1fr)); margin: 0 -0.6rem; padding: 0; list-style: none }
+.acts > li { display: flex; flex-direction: column; gap: 0.3rem; margin: 0; padding: 0.2rem 0.6rem }
+.acts > li + li { border-inline-start: 1px solid #c9b68c }
+.acts h3 { margin: 0; color: #8f1730; font-size: 0.95rem; font-weight: 700 }
+
+@media (width < 45rem) {
+  .acts { grid-template-columns: 1fr }
+  .acts > li { padding-block: 0.6rem; border-top: 1px solid #c9b68c }
+  .acts > li + li { border-inline-start: 0 }
+}

@@ -14,3 +14,26 @@ header p { margin: 0; color: var(--faded); font-size: 0.95rem; line-height: 1.35
 aside { grid-area: controls; display: flex; flex-direction: column; gap: 0.4rem; padding-block: 0.6rem 1rem; overflow-y: auto }
 
 .nave { grid-area: nave; position: relative }
+
+/* This height and the narrow screen's width are also in stage.stet, which frames each scene. */
+.beneath {
+  grid-area: nave;
+  z-index: 1;
+  align-self: end;
+  justify-self: center;
+  display: flex;
+  width: min(100%, 76rem);
+  max-height: min(50%, 350px);
+  outline: none;
+  overflow: hidden;
+}
+
+@media (width < 60rem) {
+  main { --stage-height: min(100vw, 50svh); display: block; height: auto }
+  header, aside { padding-inline: 1rem; border: 0 }
+  header { padding-block: 0.8rem }
+
+  /* The window stays in sight while the story and the filters scroll under it. */
+  .nave { position: sticky; top: 0; z-index: 2; height: var(--stage-height) }
+  .beneath { max-height: none; scroll-margin-top: var(--stage-height) }
+}

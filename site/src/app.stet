@@ -1,8 +1,10 @@
 import ./filters { Count, Filters }
 import ./stage { Stage }
+import ./story_panel { StoryPanel }
+import ./visit
 
 view Page() {
-  <main class="dark">
+  <main class="dark" on.keydown.escape={visit.show_all()}>
     <header>
       <h1>"Every Trial of the Pig"</h1>
       <p>
@@ -11,6 +13,9 @@ view Page() {
       </p>
     </header>
     <div class="nave"><Stage/></div>
+    <div id="story" class="beneath" tabindex="-1" aria-live="polite">
+      if visit.told is some(trial) { <StoryPanel key={trial.number()} trial={trial}/> }
+    </div>
     <aside>
       <Count/>
       <Filters/>

@@ -8,14 +8,14 @@ import ./rose/glazing { Glazing }
 
 pub fn open_window(address: Str = "/") -> BrowserTab {
   tab = open_blank_tab()
-  tab.set_frame_rate(10)
+  tab.set_frame_rate(8)
   tab.visit(address)
   settle()
   tab
 }
 
 // Waits for any glide to end, and for every tile to be painted.
-pub fn settle() { wait(3.5s) }
+pub fn settle() { wait(4s) }
 
 pub fn frame_of(tab: BrowserTab) -> Frame {
   box = tab.bounding_box(css("canvas"))
@@ -56,4 +56,12 @@ pub fn glow_at(tab: BrowserTab, pixel: Point) -> Glow {
   color = tab.color_at(css("canvas"), pixel.x, pixel.y)
   if max(color.r, color.b) < 90 { return :dark }
   if color.r > color.b { :gold } else { :blue }
+}
+
+// Reads a row of the open scene's sky, since lead or the weather may cover any one pixel.
+pub fn sky_of(tab: BrowserTab) -> Glow {
+  middle = frame_of(tab).width / 2.0
+  row = List.filled_by(8, step => tab.color_at(css("canvas"), middle + 70.0 + 14.0 * F64(step), 170.0))
+  if row.count(color => color.r > 180 and color.b < 140) >= 3 { return :gold }
+  if row.count(color => color.b > 130 and color.r < 90) >= 3 { :blue } else { :dark }
 }

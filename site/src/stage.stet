@@ -5,6 +5,7 @@ import extra/zoomable/buttons { Buttons }
 import ./paint/painter { Painter }
 import ./paint/sight { Sight }
 import ./rose/camera { Frame, deepest_zoom }
+import ./rose/geometry { Point }
 import ./visit
 
 // Any more pixels than this would slow the painting, and nobody would see the difference.
@@ -13,9 +14,19 @@ const finest_pixel_ratio = 2.0
 live sight = Sight { camera: visit.camera, frame: visit.frame, filter: visit.filter }
 
 fn measure(canvas: HTMLCanvasElement) {
+  height = F64(max(canvas.client_height, 1))
+
+  // These match app.css, where a narrow screen has the story below the canvas and not over it.
+  story_height = if Window.matches_media("(width < 60rem)") {
+    0.0
+  } else {
+    min(height / 2.0, 350.0)
+  }
+
   visit.resize(Frame {
     width: F64(max(canvas.client_width, 1)),
-    height: F64(max(canvas.client_height, 1)),
+    height,
+    story_height,
     pixel_ratio: window.device_pixel_ratio.clamp(1.0, finest_pixel_ratio),
   })
 }
@@ -32,7 +43,8 @@ fn keep_painted(canvas: HTMLCanvasElement) {
 }
 
 fn steer_by_key(event: KeyEvent) {
-  motion = gestures.key(event, visit.frame.width, visit.frame.height) else return
+  if event.key == "Enter" { visit.open(visit.nearest_trial()) }
+  motion = gestures.key(event, visit.frame.width, visit.frame.clear_height()) else return
   event.prevent_default()
   visit.steer(motion)
 }
@@ -40,27 +52,38 @@ fn steer_by_key(event: KeyEvent) {
 pub view Stage() {
   var pointers = gestures.Pointers.new()
 
+  fn lift(event: PointerEvent) {
+    if @pointers.lift(event) {
+      visit.open_at(Point(event.x, event.y))
+    } else if @pointers.count() == 0 {
+      visit.settle()
+    }
+  }
+
   <div class="stage">
     <canvas
       tabindex="0"
       role="img"
-      aria-label="The rose window. The arrow keys move it, and plus and minus zoom."
+      aria-label="The rose window. The arrow keys move it, plus and minus zoom, and Enter opens a trial."
       on.mount={await keep_painted(element)}
       on.pointerdown={if event.button == 0 { @pointers.press(event) }}
       on.pointermove={if @pointers.move(event) is some(motion) { visit.steer(motion) }}
-      on.pointerup={@pointers.lift(event)}
+      on.pointerup={lift(event)}
       on.pointercancel={@pointers.cancel(event)}
       on.wheel={
         event.prevent_default()
         visit.steer(gestures.wheel(event, always_zooms: true))
+        visit.settle()
       }
       on.keydown={steer_by_key(event)}
     ></canvas>
     // It's a long way down to one shard, so each press counts twice.
-    <Buttons
-      can_zoom_in={visit.camera.zoom < deepest_zoom}
-      can_zoom_out={visit.camera.zoom > 1.0}
-      on.zoom={visit.zoom_by(value * value)}
-    />
+    <div class="corner">
+      <Buttons
+        can_zoom_in={visit.camera.zoom < deepest_zoom}
+        can_zoom_out={visit.camera.zoom > 1.0}
+        on.zoom={visit.zoom_by(value * value)}
+      />
+    </div>
   </div>
 }

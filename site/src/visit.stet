@@ -1,10 +1,13 @@
-// The state of a visit: where the person is looking, and which glass is lit.
+// The state of a visit: where the person is looking, which glass is lit, and whose story is open.
 import extra/gestures { Motion }
 import ./court/filter { Filter, Pick }
+import ./court/trial { Trial }
 import ./rose/camera { Camera, Frame }
 import ./rose/flight { Flight }
-import ./rose/geometry { Point }
+import ./rose/geometry { Circle, Point, origin }
 import ./rose/glazing { Glazing }
+import ./rose/reading { close_up, is_in_the_clear, reading_spot, story_zoom }
+import ./rose/tracery { rim_radius }
 
 pub live glazing = Glazing()
 
@@ -12,11 +15,22 @@ pub var frame = Frame { width: 1.0, height: 1.0 }
 pub var camera = Camera {}
 pub var filter = Filter {}
 
+// The trial whose story is open.
+pub var told: Trial? = none
+
 pub fn toggle(pick: Pick) { @filter.toggle(pick) }
 
 pub fn set_filter(wanted: Filter) { @filter = wanted }
 
-pub fn resize(measured: Frame) { @frame = measured }
+pub fn resize(measured: Frame) {
+  if measured == @frame { return }
+  @frame = measured
+  if @told is some(trial) { @camera = close_up(room_of(trial), measured) }
+}
+
+pub fn trial_under(pixel: Point) -> Trial? { @glazing.trial_at(@camera.point_under(pixel, @frame)) }
+
+fn room_of(trial: Trial) -> Circle { @glazing.shard_of(trial).room }
 
 // Moves the camera with a drag, a pinch, the wheel or a key. Any of those takes over from a glide.
 pub fn steer(motion: Motion) {
@@ -24,26 +38,69 @@ pub fn steer(motion: Motion) {
   pointer = Point(motion.x, motion.y)
   grabbed = Point(motion.x - motion.dx, motion.y - motion.dy)
   @camera = @camera.dragged(grabbed, pointer, motion.scale, @frame)
+  @told = subject_after(motion)
 }
+
+// Zooming in chooses the shard that's pointed at, and backing away keeps the story that's open.
+fn subject_after(motion: Motion) -> Trial? {
+  if @camera.zoom < story_zoom { return none }
+  if motion.scale > 1.0 { return trial_under(Point(motion.x, motion.y)) }
+  if motion.scale < 1.0 and @told is not none { @told } else { trial_under(reading_spot(@frame)) }
+}
+
+// When a gesture is over, this brings the scene out from under its own story.
+pub fn settle() {
+  room = room_of(@told else return)
+  if is_in_the_clear(room, @camera, @frame) { return }
+
+  // The pause is for the wheel, which never says that it has finished turning.
+  glide(
+    Camera.placing(room.center, reading_spot(@frame), @camera.zoom, @frame),
+    @told,
+    pause: 300ms,
+  )
+}
+
+pub fn open(trial: Trial) { glide(close_up(room_of(trial), @frame), trial) }
+
+// A finger is much wider than a mullion, so a tap on the stone opens the nearest shard.
+pub fn open_at(pixel: Point) {
+  point = @camera.point_under(pixel, @frame)
+  if point.distance_to(origin) < rim_radius { open(@glazing.trial_near(point)) }
+}
+
+pub fn nearest_trial() -> Trial { @told else @glazing.trial_near(@camera.center) }
+
+pub fn show_all() { glide(Camera {}, none) }
 
 // This heads for the nearest glass, since the middle of the view is often stone.
 pub fn zoom_by(growth: F64) {
-  shard = @glazing.shard_of(@glazing.trial_near(@camera.center))
-  glide(Camera.placing(shard.room.center, @frame.middle(), @camera.zoom * growth, @frame))
+  trial = nearest_trial()
+  (center, zoom) = (room_of(trial).center, @camera.zoom * growth)
+  if zoom < story_zoom {
+    glide(Camera.placing(center, @frame.middle(), zoom, @frame), none)
+  } else {
+    glide(Camera.placing(center, reading_spot(@frame), zoom, @frame), trial)
+  }
 }
 
-action glide(destination: Camera) {
+// The subject's story opens on arrival, so that no story is ever under another trial's scene.
+action glide(destination: Camera, subject: Trial?, pause: Duration = 0s) {
   restart if running
 
-  if not Window.matches_media("(prefers-reduced-motion: reduce)") {
-    flight = Flight(@camera, destination)
-    departure = await Window.next_frame()
-    var progress = 0.0
-    while progress < 1.0 {
-      @camera = flight.camera_at(progress)
-      progress = (await Window.next_frame() - departure) / flight.milliseconds()
-    }
-  }
-
+  if @told != subject { @told = none }
+  await sleep(pause)
+  if not Window.matches_media("(prefers-reduced-motion: reduce)") { await fly_to(destination) }
   @camera = destination
+  @told = subject
+}
+
+fn fly_to(destination: Camera) {
+  flight = Flight(@camera, destination)
+  departure = await Window.next_frame()
+  var progress = 0.0
+  while progress < 1.0 {
+    @camera = flight.camera_at(progress)
+    progress = (await Window.next_frame() - departure) / flight.milliseconds()
+  }
 }

@@ -2,8 +2,10 @@
 import ./geometry { Bounds, Point, origin }
 import ./tracery { rose_radius }
 
-// The canvas's size, in CSS pixels.
-pub data Frame { width: F64, height: F64, pixel_ratio: F64 = 1.0 }
+// The canvas's size, in CSS pixels. An open story may cover `story_height` of it, at the bottom.
+pub data Frame { width: F64, height: F64, pixel_ratio: F64 = 1.0, story_height: F64 = 0.0 }
+
+pub fn Frame.clear_height(self) -> F64 { @height - @story_height }
 
 pub fn Frame.middle(self) -> Point { Point(@width / 2.0, @height / 2.0) }
 

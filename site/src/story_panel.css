@@ -1,0 +1,53 @@
+article {
+  --verdict: #1c349a;
+  display: flex;
+  flex: 1;
+  flex-direction: column;
+  gap: 0.55rem;
+  padding: 0.7rem 1rem 0.8rem;
+  border-top: 4px solid var(--verdict);
+  background: linear-gradient(#f4ebd5, #e9dbba);
+  color: var(--ink);
+  overflow-y: auto;
+  animation: unroll 0.35s ease-out;
+}
+article.home { --verdict: #8f5a00 }
+
+@keyframes unroll {
+  from { opacity: 0; translate: 0 2rem }
+}
+
+header { display: flex; gap: 0.5rem; align-items: center }
+.outcome { flex: 1 }
+h2 { display: inline; margin: 0 0.6rem 0 0; color: var(--verdict); font-size: 1.45rem; font-weight: 400 }
+p { margin: 0 }
+.serial { color: var(--faint-ink); font-size: 0.85rem; white-space: nowrap }
+.ending { font-size: 0.95rem; font-style: italic; line-height: 1.25 }
+
+.telling { font-size: 0.92rem; line-height: 1.27 }
+.effects { margin-top: auto; color: var(--faint-ink); font-size: 0.8rem; line-height: 1.25 }
+.effect::first-letter { text-transform: uppercase }
+.hunger { color: var(--hunger) }
+.grudge { color: var(--grudge) }
+.affection { color: #8f5a00 }
+
+.hands { display: flex; gap: 2px; align-items: center; font-size: 0.8rem; white-space: nowrap }
+.hands i { flex: 0 1 0.55rem; height: 0.85rem; border-radius: 50% 50% 0 0 / 60% 60% 0 0; background: #2444b8; box-shadow: inset 0 0 0 1px var(--ink) }
+.hands .merciful { background: #ffc425 }
+.hands span { margin-inline-start: 0.25rem }
+
+@media (width < 60rem) {
+  header { position: relative; flex-wrap: wrap }
+  .outcome { flex-basis: 100%; padding-inline-end: 2.2rem }
+  .close { position: absolute; top: 0; right: -0.5rem }
+  .telling { font-size: 1rem }
+}
+
+@media (width >= 95rem) {
+  .telling { font-size: 1.05rem }
+  .effects { font-size: 0.88rem }
+}
+
+@media (prefers-reduced-motion: reduce) {
+  article { animation: none }
+}
