@@ -61,7 +61,10 @@ pub fn glow_at(tab: BrowserTab, pixel: Point) -> Glow {
 // Reads a row of the open scene's sky, since lead or the weather may cover any one pixel.
 pub fn sky_of(tab: BrowserTab) -> Glow {
   middle = frame_of(tab).width / 2.0
-  row = List.filled_by(8, step => tab.color_at(css("canvas"), middle + 70.0 + 14.0 * F64(step), 170.0))
+  row = List.filled_by(
+    8,
+    step => tab.color_at(css("canvas"), middle + 70.0 + 14.0 * F64(step), 170.0),
+  )
   if row.count(color => color.r > 180 and color.b < 140) >= 3 { return :gold }
   if row.count(color => color.b > 130 and color.r < 90) >= 3 { :blue } else { :dark }
 }

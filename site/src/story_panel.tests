@@ -45,3 +45,24 @@ test "the wheel interrupts a glide, and no story opens afterward" {
   settle()
   expect tab.count(css("article")) == 0 and tab.is_enabled("Zoom out")
 }
+
+// This is the trial that court/hearing.tests works out by hand.
+test "the story shows each act, whom it moved, and how the vote then stood" {
+  tab = open_window("/?trial=92417")
+  expect tab.texts(css("article h2")) == ["She goes home, 8 votes to 1"]
+  expect tab.texts(css("article h3"))
+    == ["Rain", "The Elder", "The watchman", "The fool", "She falls asleep"]
+  expect tab.texts(css(".telling"))[4].starts_with("Mirabelle falls asleep, wet through")
+  expect tab.texts(css(".effect")) == [
+    "Hunger fades in all nine",
+    "Affection grows in Thibaut, Jehanne, Mahaut and Ysabeau",
+    "Grudge fades in Odo, Thibaut, Raoul and Jehanne",
+    "Grudge grows in all nine",
+    "Grudge fades in all nine",
+    "Affection grows in Raoul, Jehanne and Guillot",
+    "Affection grows in all nine",
+  ]
+  expect tab.texts(css(".hands"))
+    == ["2 for her", "3 for her", "1 for her", "4 for her", "8 for her"]
+  expect tab.count(css(".hands .merciful")) == 2 + 3 + 1 + 4 + 8
+}

@@ -1,5 +1,6 @@
 // The state of a visit: where the person is looking, which glass is lit, and whose story is open.
 import extra/gestures { Motion }
+import ./address { link_to, linked_trial }
 import ./court/filter { Filter, Pick }
 import ./court/trial { Trial }
 import ./rose/camera { Camera, Frame }
@@ -16,7 +17,15 @@ pub var camera = Camera {}
 pub var filter = Filter {}
 
 // The trial whose story is open.
-pub var told: Trial? = none
+pub var told: Trial? = linked_trial()
+
+task follow_in_address {
+  restart on @told
+
+  // Browsers limit how often the address may change, and a drag passes over many shards.
+  await sleep(300ms)
+  link_to(@told)
+}
 
 pub fn toggle(pick: Pick) { @filter.toggle(pick) }
 
