@@ -15,7 +15,6 @@ aside { grid-area: controls; display: flex; flex-direction: column; gap: 0.4rem;
 
 .nave { grid-area: nave; position: relative }
 
-/* This height and the narrow screen's width are also in stage.stet, which frames each scene. */
 .beneath {
   grid-area: nave;
   z-index: 1;
@@ -23,10 +22,12 @@ aside { grid-area: controls; display: flex; flex-direction: column; gap: 0.4rem;
   justify-self: center;
   display: flex;
   width: min(100%, 76rem);
-  max-height: min(50%, 350px);
   outline: none;
   overflow: hidden;
 }
+
+/* The least height, and the narrow screen's width, are also in stage.stet, which frames each scene. */
+.beneath.open { min-height: min(50%, 330px); max-height: 50% }
 
 @media (width < 60rem) {
   main { --stage-height: min(100vw, 50svh); display: block; height: auto }
@@ -35,5 +36,5 @@ aside { grid-area: controls; display: flex; flex-direction: column; gap: 0.4rem;
 
   /* The window stays in sight while the story and the filters scroll under it. */
   .nave { position: sticky; top: 0; z-index: 2; height: var(--stage-height) }
-  .beneath { max-height: none; scroll-margin-top: var(--stage-height) }
+  .beneath.open { max-height: none; scroll-margin-top: var(--stage-height) }
 }

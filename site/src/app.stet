@@ -13,7 +13,13 @@ view Page() {
       </p>
     </header>
     <div class="nave"><Stage/></div>
-    <div id="story" class="beneath" tabindex="-1" aria-live="polite">
+    <div
+      id="story"
+      class="beneath"
+      class.open={visit.told is not none}
+      tabindex="-1"
+      aria-live="polite"
+    >
       if visit.told is some(trial) { <StoryPanel key={trial.number()} trial={trial}/> }
     </div>
     <aside>

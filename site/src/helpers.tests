@@ -58,13 +58,12 @@ pub fn glow_at(tab: BrowserTab, pixel: Point) -> Glow {
   if color.r > color.b { :gold } else { :blue }
 }
 
-// Reads a row of the open scene's sky, since lead or the weather may cover any one pixel.
+// Reads down through the open scene's sky, since lead or a band of fog may cover any one row.
 pub fn sky_of(tab: BrowserTab) -> Glow {
-  middle = frame_of(tab).width / 2.0
-  row = List.filled_by(
-    8,
-    step => tab.color_at(css("canvas"), middle + 70.0 + 14.0 * F64(step), 170.0),
-  )
-  if row.count(color => color.r > 180 and color.b < 140) >= 3 { return :gold }
-  if row.count(color => color.b > 130 and color.r < 90) >= 3 { :blue } else { :dark }
+  x = frame_of(tab).width / 2.0 + 130.0
+  column = List.filled_by(12, step => tab.color_at(css("canvas"), x, 115.0 + 8.0 * F64(step)))
+  gold = column.count(color => color.r > 180 and color.g > 140 and color.b < 140)
+  blue = column.count(color => color.b > 130 and color.r < 90)
+  if gold >= 3 and blue == 0 { return :gold }
+  if blue >= 3 and gold == 0 { :blue } else { :dark }
 }

@@ -20,7 +20,7 @@ fn measure(canvas: HTMLCanvasElement) {
   story_height = if Window.matches_media("(width < 60rem)") {
     0.0
   } else {
-    min(height / 2.0, 350.0)
+    min(height / 2.0, 330.0)
   }
 
   visit.resize(Frame {

@@ -24,6 +24,13 @@ p { margin: 0 }
 .serial { color: var(--faint-ink); font-size: 0.85rem; white-space: nowrap }
 .ending { font-size: 0.95rem; font-style: italic; line-height: 1.25 }
 
+.ask, .back { flex: none; font-size: 1rem }
+.ask { min-width: 13.5rem; border: 0; background: #1c349a; color: #fff4d6 }
+.ask:hover { background: #2a48c4 }
+.back { border: 1px solid var(--faint-ink); background: none; color: var(--ink) }
+
+.changed { background: #ffd04d66 }
+del { margin-top: -0.45rem; color: var(--faint-ink); font-size: 0.85rem; line-height: 1.2 }
 .telling { font-size: 0.92rem; line-height: 1.27 }
 .effects { margin-top: auto; color: var(--faint-ink); font-size: 0.8rem; line-height: 1.25 }
 .effect::first-letter { text-transform: uppercase }

@@ -4,10 +4,17 @@ import ./court/hearing { hold }
 import ./court/jury { Juror, Jury }
 import ./court/story { Effect, Passage, ending_of, name_jurors, story_of, verdict_of }
 import ./court/trial { Trial }
+import ./rescues { Rescues }
 import ./visit
 
 pub view StoryPanel(trial: Trial) {
+  var is_asking = false
   live jury = hold(trial)
+  live sad_twin: Trial? = if visit.last_rescue is some(rescue) and rescue.to == trial {
+    rescue.from
+  } else {
+    none
+  }
 
   <article class="light" class.home={@jury.acquits()} aria-label="The story of this trial">
     <header>
@@ -16,6 +23,14 @@ pub view StoryPanel(trial: Trial) {
         <span class="serial">"Trial {trial.number().zero_pad(5)}"</span>
         <p class="ending">{ending_of(@jury)}</p>
       </div>
+      if not @jury.acquits() {
+        <button class="ask" on.click={@is_asking = not @is_asking}>
+          if @is_asking { "Read the story again" } else { "What might have saved her?" }
+        </button>
+      }
+      if @sad_twin is some(sad_twin) {
+        <button class="back" on.click={visit.open(sad_twin)}>"Back to the sad ending"</button>
+      }
       <button
         class="ghost icon close"
         aria-label="Back to the whole window"
@@ -24,15 +39,27 @@ pub view StoryPanel(trial: Trial) {
         <Icon name={icons.x}/>
       </button>
     </header>
-    <ol class="acts">
-      for passage in story_of(trial) { <Act trial={trial} passage={passage}/> }
-    </ol>
+    if @is_asking {
+      <Rescues trial={trial}/>
+    } else {
+      <ol class="acts">
+        for passage in story_of(trial) {
+          <Act
+            passage={passage}
+            title={trial.label(passage.act)}
+            was={(@sad_twin else trial).label(passage.act)}
+          />
+        }
+      </ol>
+    }
   </article>
 }
 
-view Act(trial: Trial, passage: Passage) {
-  <li>
-    <h3>{trial.label(passage.act)}</h3>
+// `was` is the title that this act had in the sad ending that the reader has come from.
+view Act(passage: Passage, title: Str, was: Str) {
+  <li class.changed={was != title}>
+    <h3>{title}</h3>
+    if was != title { <del>{was}</del> }
     <p class="telling">{passage.event.telling}</p>
     <div class="effects">
       for at, effect in passage.effects() key at { <EffectLine effect={effect}/> }

@@ -19,6 +19,11 @@ pub var filter = Filter {}
 // The trial whose story is open.
 pub var told: Trial? = linked_trial()
 
+// The latest glide from a sad ending to a happy one, so that its story can say what changed.
+pub data Rescue { from: Trial, to: Trial }
+
+pub var last_rescue: Rescue? = none
+
 task follow_in_address {
   restart on @told
 
@@ -70,7 +75,15 @@ pub fn settle() {
   )
 }
 
-pub fn open(trial: Trial) { glide(close_up(room_of(trial), @frame), trial) }
+pub fn open(trial: Trial) {
+  @last_rescue = none
+  glide(close_up(room_of(trial), @frame), trial)
+}
+
+pub fn rescue(from: Trial, to: Trial) {
+  open(to)
+  @last_rescue = Rescue { from, to }
+}
 
 // A finger is much wider than a mullion, so a tap on the stone opens the nearest shard.
 pub fn open_at(pixel: Point) {

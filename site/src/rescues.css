@@ -1,0 +1,24 @@
+p { margin: 0 }
+.answer { font-size: 1.1rem }
+.aside { color: var(--faint-ink); font-size: 0.9rem; font-style: italic; line-height: 1.25 }
+.ways { display: flex; flex-wrap: wrap; gap: 0.25rem }
+
+.rescue {
+  padding: 0.2rem 0.5rem;
+  border: 1px solid #7a5410;
+  border-radius: var(--radius);
+  background: linear-gradient(#ffe184, #f5bd35);
+  color: var(--ink);
+  font-size: 0.92rem;
+  line-height: 1.2;
+  cursor: pointer;
+}
+.rescue:hover { background: #ffeaa6 }
+
+.admission { display: grid; gap: 0.7rem; justify-items: center; max-width: 34rem; margin: 1.6rem auto; text-align: center }
+.admission .answer { color: var(--grudge); font-size: 1.6rem; line-height: 1.2 }
+.admission .rescue { padding: 0.5rem 0.9rem; font-size: 1rem }
+
+@media (pointer: coarse) {
+  .rescue { padding: 0.6rem }
+}

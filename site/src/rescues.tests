@@ -1,0 +1,49 @@
+import test_tabs { css, wait }
+import ./helpers { open_window, settle, sky_of }
+
+with test_tabs
+
+const ask = "What might have saved her?"
+
+// The answers here were found by a separate script, from a printout of every trial's votes.
+test "a sad ending offers each single change that saves her, and glides there and back" {
+  set_time_limit(120s)
+  tab = open_window("/?trial=93002")
+  expect sky_of(tab) == :blue
+  tab.click(ask)
+  expect tab.texts(css(".answer")) == ["Any one of these 5 changes would have sent her home."]
+  expect tab.texts(css(".acts > li")) == [
+    "Sunshine If instead… Fog",
+    "The Elder No other judge would have saved her.",
+    "The priest No other witness would have saved her.",
+    "The friar No other advocate would have saved her.",
+    "She bolts If instead… She kneels She falls asleep She nuzzles Perrine She has piglets",
+  ]
+
+  tab.click(css(".rescue", text: "Fog"))
+  wait(500ms)
+  expect tab.count(css("article")) == 0
+  settle()
+  expect tab.texts(css("article h3"))
+    == ["Fog", "The Elder", "The priest", "The friar", "She bolts"]
+  expect tab.texts(css(".changed del")) == ["Sunshine"]
+  expect tab.has_text(css("article h2"), "She goes home") and sky_of(tab) == :gold
+  expect not tab.is_visible(ask)
+
+  tab.click("Back to the sad ending")
+  settle()
+  expect tab.texts(css(".serial")) == ["Trial 93002"]
+  expect tab.is_visible(ask) and tab.count(css(".changed")) == 0
+}
+
+test "the window admits it when no single change would have helped" {
+  set_time_limit(120s)
+  tab = open_window("/?trial=63568")
+  tab.click(ask)
+  expect tab.texts(css(".answer")) == ["No single change would have saved her."]
+  expect tab.has_text(css(".admission"), "All 45 of those trials")
+  expect tab.texts(css(".rescue")) == ["Go to the nearest mercy, 2 changes away"]
+  tab.click(css(".rescue"))
+  settle()
+  expect tab.has_text(css("article h2"), "She goes home") and tab.count(css(".changed")) == 2
+}
