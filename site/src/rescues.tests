@@ -47,3 +47,13 @@ test "the window admits it when no single change would have helped" {
   settle()
   expect tab.has_text(css("article h2"), "She goes home") and tab.count(css(".changed")) == 2
 }
+
+test "a rescue that lies outside the filter is lit all the same" {
+  set_time_limit(120s)
+  tab = open_window("/?trial=93002")
+  tab.click(css(".choice .name", text: "Sunshine"))
+  tab.click(ask)
+  tab.click(css(".rescue", text: "Fog"))
+  settle()
+  expect sky_of(tab) == :gold
+}

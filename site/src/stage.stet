@@ -11,7 +11,12 @@ import ./visit
 // Any more pixels than this would slow the painting, and nobody would see the difference.
 const finest_pixel_ratio = 2.0
 
-live sight = Sight { camera: visit.camera, frame: visit.frame, filter: visit.filter }
+live sight = Sight {
+  camera: visit.camera,
+  frame: visit.frame,
+  filter: visit.filter,
+  told: visit.told,
+}
 
 fn measure(canvas: HTMLCanvasElement) {
   height = F64(max(canvas.client_height, 1))

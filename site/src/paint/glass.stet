@@ -31,8 +31,8 @@ pub fn Glass.new(glazing: Glazing) -> Glass {
 }
 
 // The pen has to be turned to the light's angle already.
-fn Glass.paint_shard(self, pen: Pen, light: Light, trial: Trial, filter: Filter) {
-  pen.fill_style = glass_color(trial.number(), every_trial.votes(trial), filter.allows(trial))
+fn Glass.paint_shard(self, pen: Pen, light: Light, trial: Trial, is_lit: Bool) {
+  pen.fill_style = glass_color(trial.number(), every_trial.votes(trial), is_lit)
   pen.fill(@shapes[Int(light.tier)][trial.number() % shards_per_light])
 }
 
@@ -43,7 +43,11 @@ fn Glass.paint_tile(self, index: Int, sharpness: F64, filter: Filter) -> Tile {
   pen.scale(sharpness, sharpness)
   pen.translate(-box.left, -box.top)
   pen.rotate(light.angle)
-  for shard in 0..shards_per_light { @paint_shard(pen, light, trial_in(index, shard), filter) }
+  for shard in 0..shards_per_light {
+    trial = trial_in(index, shard)
+    @paint_shard(pen, light, trial, filter.allows(trial))
+  }
+
   Tile { picture: pen.canvas, sharpness, filter }
 }
 
@@ -77,8 +81,8 @@ pub fn Glass.paint(self, pen: Pen, sight: Sight, glazing: Glazing) {
     sight.aim(pen)
     if sight.camera.zoom >= close_zoom {
       pen.rotate(light.angle)
-      for (trial, _) in glazing.in_view(index, view) {
-        @paint_shard(pen, light, trial, sight.filter)
+      for trial in glazing.in_view(index, view) {
+        @paint_shard(pen, light, trial, sight.is_lit(trial))
       }
     } else if @tiles[index] is some(tile) {
       pen.translate(light.bounds.left, light.bounds.top)

@@ -1,6 +1,7 @@
 // Puts a whole frame together, and keeps what's worth keeping between frames.
 import browser
 import ../rose/glazing { Glazing }
+import ./finish { paint_spotlight }
 import ./glass { Glass }
 import ./pen { Pen, pen_of, spare_canvas }
 import ./scenes { Scenes }
@@ -9,7 +10,14 @@ import ./stone { Stone }
 
 const glow_size = 160.0
 
-pub type Painter { pen: Pen, glow: Pen, stone: Stone, glass: Glass, scenes: Scenes }
+pub type Painter {
+  pen: Pen,
+  glow: Pen,
+  stone: Stone,
+  glass: Glass,
+  scenes: Scenes,
+  spotlight: F64 = 0.0,
+}
 
 pub fn Painter.new(canvas: HTMLCanvasElement, glazing: Glazing) -> Painter {
   Painter {
@@ -29,7 +37,16 @@ pub fn Painter.paint(edit self, sight: Sight, glazing: Glazing) -> Bool {
   @glass.paint(@pen, sight, glazing)
   @scenes.paint(@pen, sight, glazing)
   @add_glow(0.5 - 0.06 * sight.camera.zoom)
-  is_complete
+
+  trial = sight.told else {
+    @spotlight = 0.0
+    return is_complete
+  }
+
+  // The spotlight comes up over a few frames.
+  @spotlight = min(@spotlight + 0.125, 1.0)
+  paint_spotlight(@pen, sight, glazing.shard_of(trial), @spotlight)
+  is_complete and @spotlight == 1.0
 }
 
 fn Painter.wipe(self, sight: Sight) {

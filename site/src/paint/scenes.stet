@@ -6,8 +6,11 @@ import ../rose/geometry { Circle, origin }
 import ../rose/glazing { Glazing }
 import ../rose/tracery { hub_radius, lights }
 import ./colors { veil }
-import ./pen { Pen, add_circle, spare_canvas }
+import ./finish { mottle, paint_ties }
+import ./pen { Pen, add_circle, path_of, spare_canvas }
 import ./sight { Sight }
+import ../court/trial { Trial }
+import ../rose/cutting { Shard }
 
 const lead_width = 1.3
 
@@ -67,67 +70,55 @@ fn Drawing.new(layer: Layer) -> Drawing {
   Drawing { shapes, stamp: pen.canvas }
 }
 
-pub type Scenes { drawings: Map<Layer, Drawing> }
+pub type Scenes { drawings: Map<Layer, Drawing>, mottle: CanvasPattern }
 
-pub fn Scenes.new() -> Scenes { Scenes { drawings: Map() } }
+pub fn Scenes.new() -> Scenes { Scenes { drawings: Map(), mottle: mottle() } }
 
-fn Scenes.paint_one(
-  edit self,
-  pen: Pen,
-  sight: Sight,
-  layers: [Layer],
-  room: Circle,
-  is_lit: Bool,
-) {
-  sight.aim(pen)
-  pen.transform(
-    room.radius / scene_radius,
-    0,
-    0,
-    room.radius / scene_radius,
-    room.center.x,
-    room.center.y,
-  )
+fn Scenes.paint_layers(edit self, pen: Pen, sight: Sight, layers: [Layer], room: Circle) {
+  (scale, width) = (room.radius / scene_radius, 2.0 * scene_radius)
   is_small = 2.0 * room.radius * sight.sharpness() <= stamp_size
+  pen.transform(scale, 0, 0, scale, room.center.x, room.center.y)
   for layer in layers {
     if not @drawings.has(layer) { @drawings[layer] = Drawing(layer) }
     drawing = @drawings.get(layer) else panic("it has just been added")
     if is_small {
-      pen.draw_image(
-        drawing.stamp,
-        -scene_radius,
-        -scene_radius,
-        2.0 * scene_radius,
-        2.0 * scene_radius,
-      )
+      pen.draw_image(drawing.stamp, -scene_radius, -scene_radius, width, width)
     } else {
       draw(pen, drawing.shapes)
     }
   }
 
-  if not is_lit { dim(pen) }
+  sight.aim(pen)
 }
 
-fn dim(pen: Pen) {
+fn Scenes.paint_hub(edit self, pen: Pen, sight: Sight) {
+  @paint_layers(pen, sight, [:emblem], Circle { center: origin, radius: hub_radius })
+  if sight.filter.picks.is_empty() { return }
   cover = Path2D()
-  add_circle(cover, origin, scene_radius)
+  add_circle(cover, origin, hub_radius)
   pen.fill_style = veil
   pen.fill(cover)
 }
 
+fn Scenes.paint_trial(edit self, pen: Pen, sight: Sight, trial: Trial, shard: Shard) {
+  paint_ties(pen, shard)
+  inside_lead = Circle { ..shard.room, radius: 0.95 * shard.room.radius }
+  @paint_layers(pen, sight, scene_of(trial), inside_lead)
+  if sight.is_lit(trial) { pen.fill_style = @mottle } else { pen.fill_style = veil }
+  pen.fill(path_of(shard.inside_lead()))
+}
+
 pub fn Scenes.paint(edit self, pen: Pen, sight: Sight, glazing: Glazing) {
-  if sight.bounds().grown(hub_radius).contains(origin) {
-    hub = Circle { center: origin, radius: hub_radius }
-    @paint_one(pen, sight, [:emblem], hub, sight.filter.picks.is_empty())
-  }
+  view = sight.bounds()
+  sight.aim(pen)
+  if view.grown(hub_radius).contains(origin) { @paint_hub(pen, sight) }
 
-  if sight.camera.zoom <= faintest_zoom { return }
-
-  pen.global_alpha = min(1.0, (sight.camera.zoom - faintest_zoom) / (clearest_zoom - faintest_zoom))
+  clarity = (sight.camera.zoom - faintest_zoom) / (clearest_zoom - faintest_zoom)
+  if clarity <= 0.0 { return }
+  pen.global_alpha = min(clarity, 1.0)
   for index in 0..lights.size {
-    for (trial, room) in glazing.in_view(index, sight.bounds()) {
-      inside_lead = Circle { ..room, radius: 0.95 * room.radius }
-      @paint_one(pen, sight, scene_of(trial), inside_lead, sight.filter.allows(trial))
+    for trial in glazing.in_view(index, view) {
+      @paint_trial(pen, sight, trial, glazing.shard_of(trial))
     }
   }
 

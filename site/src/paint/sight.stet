@@ -1,11 +1,12 @@
 import browser
 import ../court/filter { Filter }
+import ../court/trial { Trial }
 import ../rose/camera { Camera, Frame }
-import ../rose/geometry { Bounds, Point }
+import ../rose/geometry { Bounds, origin }
 import ./pen { Pen }
 
 // All that decides what the canvas shows.
-pub data Sight { camera: Camera, frame: Frame, filter: Filter }
+pub data Sight { camera: Camera, frame: Frame, filter: Filter, told: Trial? }
 
 pub fn Sight.bounds(self) -> Bounds { @camera.in_view(@frame) }
 
@@ -14,7 +15,10 @@ pub fn Sight.sharpness(self) -> F64 { @camera.scale(@frame) * @frame.pixel_ratio
 
 // Sets the pen to draw in the window's units.
 pub fn Sight.aim(self, pen: Pen) {
-  origin = @camera.pixel_of(Point(0.0, 0.0), @frame)
+  hub = @camera.pixel_of(origin, @frame)
   ratio = @frame.pixel_ratio
-  pen.set_transform(@sharpness(), 0, 0, @sharpness(), origin.x * ratio, origin.y * ratio)
+  pen.set_transform(@sharpness(), 0, 0, @sharpness(), hub.x * ratio, hub.y * ratio)
 }
+
+// A rescue may lead outside the filter, so the open trial is always lit.
+pub fn Sight.is_lit(self, trial: Trial) -> Bool { @filter.allows(trial) or @told == trial }

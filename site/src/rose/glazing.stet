@@ -67,16 +67,15 @@ fn nearest_to(point: Point, shards: [Shard]) -> Int {
 // No corner of a shard is further than this from its center.
 const widest_reach = 0.006
 
-// The trials of one light whose shards may reach into the view, each with the room for its scene.
-pub fn Glazing.in_view(self, light_index: Int, view: Bounds) -> List<(Trial, Circle)> {
+// The trials of one light whose shards may reach into the view.
+pub fn Glazing.in_view(self, light_index: Int, view: Bounds) -> List<Trial> {
   light = lights[light_index]
-  var found = List<(Trial, Circle)>()
+  var found = List<Trial>()
   if not light.bounds.overlaps(view) { return found }
   near = view.grown(widest_reach)
   for index, shard in @shards(light.tier) {
-    center = shard.room.center.turned(light.angle)
-    if near.contains(center) {
-      found.push((trial_in(light_index, index), Circle { ..shard.room, center }))
+    if near.contains(shard.room.center.turned(light.angle)) {
+      found.push(trial_in(light_index, index))
     }
   }
 

@@ -49,7 +49,7 @@ test "a shard is in view if even one of its corners is" {
   shard = rose.shard_of(Trial.numbered(92_417))
   corner = shard.outline.corners[0]
   speck = Bounds { left: corner.x, top: corner.y, right: corner.x, bottom: corner.y }
-  expect rose.in_view(92, speck).has((Trial.numbered(92_417), shard.room))
+  expect rose.in_view(92, speck).has(Trial.numbered(92_417))
   expect rose.in_view(92, speck).size < 12
 }
 
