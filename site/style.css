@@ -13,6 +13,7 @@
   --faint-ink: #5f5140;
   --hunger: #1c6b4c;
   --grudge: #1c349a;
+  --affection: #8f5a00;
 
   --radius: 3px;
   --font-size: 1rem;

@@ -13,6 +13,8 @@ header p { margin: 0; color: var(--faded); font-size: 0.95rem; line-height: 1.35
 
 aside { grid-area: controls; display: flex; flex-direction: column; gap: 0.4rem; padding-block: 0.6rem 1rem; overflow-y: auto }
 
+.invitations { display: grid; grid-template-columns: 1fr 1fr; gap: 0.5rem; margin-block: 0.2rem }
+
 .nave { grid-area: nave; position: relative }
 
 .beneath {

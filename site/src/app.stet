@@ -1,4 +1,6 @@
+import ./court/jury { Jury }
 import ./filters { Count, Filters }
+import ./jury_sheet { JuryButton }
 import ./stage { Stage }
 import ./story_panel { StoryPanel }
 import ./visit
@@ -23,6 +25,9 @@ view Page() {
       if visit.told is some(trial) { <StoryPanel key={trial.number()} trial={trial}/> }
     </div>
     <aside>
+      <div class="invitations">
+        <JuryButton label="Meet the jury" title="The jury at dawn" jury={Jury.at_dawn()}/>
+      </div>
       <Count/>
       <Filters/>
     </aside>

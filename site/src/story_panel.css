@@ -11,7 +11,7 @@ article {
   overflow-y: auto;
   animation: unroll 0.35s ease-out;
 }
-article.home { --verdict: #8f5a00 }
+article.home { --verdict: var(--affection) }
 
 @keyframes unroll {
   from { opacity: 0; translate: 0 2rem }
@@ -24,10 +24,10 @@ p { margin: 0 }
 .serial { color: var(--faint-ink); font-size: 0.85rem; white-space: nowrap }
 .ending { font-size: 0.95rem; font-style: italic; line-height: 1.25 }
 
-.ask, .back { flex: none; font-size: 1rem }
+.ask, .quiet { flex: none; font-size: 1rem }
 .ask { min-width: 13.5rem; border: 0; background: #1c349a; color: #fff4d6 }
 .ask:hover { background: #2a48c4 }
-.back { border: 1px solid var(--faint-ink); background: none; color: var(--ink) }
+.quiet { border: 1px solid var(--faint-ink); background: none; color: var(--ink) }
 
 .changed { background: #ffd04d66 }
 del { margin-top: -0.45rem; color: var(--faint-ink); font-size: 0.85rem; line-height: 1.2 }
@@ -36,7 +36,7 @@ del { margin-top: -0.45rem; color: var(--faint-ink); font-size: 0.85rem; line-he
 .effect::first-letter { text-transform: uppercase }
 .hunger { color: var(--hunger) }
 .grudge { color: var(--grudge) }
-.affection { color: #8f5a00 }
+.affection { color: var(--affection) }
 
 .hands { display: flex; gap: 2px; align-items: center; font-size: 0.8rem; white-space: nowrap }
 .hands i { flex: 0 1 0.55rem; height: 0.85rem; border-radius: 50% 50% 0 0 / 60% 60% 0 0; background: #2444b8; box-shadow: inset 0 0 0 1px var(--ink) }

@@ -4,6 +4,7 @@ import ./court/hearing { hold }
 import ./court/jury { Juror, Jury }
 import ./court/story { Effect, Passage, ending_of, name_jurors, story_of, verdict_of }
 import ./court/trial { Trial }
+import ./jury_sheet { JuryButton }
 import ./rescues { Rescues }
 import ./visit
 
@@ -29,8 +30,9 @@ pub view StoryPanel(trial: Trial) {
         </button>
       }
       if @sad_twin is some(sad_twin) {
-        <button class="back" on.click={visit.open(sad_twin)}>"Back to the sad ending"</button>
+        <button class="quiet" on.click={visit.open(sad_twin)}>"Back to the sad ending"</button>
       }
+      <JuryButton class="quiet" label="Their hearts" title="The jury at the vote" jury={@jury}/>
       <button
         class="ghost icon close"
         aria-label="Back to the whole window"

@@ -12,7 +12,7 @@ pub fn face() -> Picture {
 }
 
 // The headgear is drawn about the middle of the head, and what's held about the hand.
-pub fn person(robe: Str, headgear: [Piece], held: [Piece]) -> Picture {
+pub fn person(robe: Literal, headgear: [Piece], held: [Piece]) -> Picture {
   gown: Picture = [
     glass(oak, "M-8 -2 V2 H0 V-2 H2 V2 H12 L8 -2 Z"),
     glass(robe, "M-5 -48 Q-12 -47 -12 -36 L-13 -1 Q0 1 13 -1 L10 -38 Q10 -47 5 -48 Z"),
@@ -23,28 +23,28 @@ pub fn person(robe: Str, headgear: [Piece], held: [Piece]) -> Picture {
   gown + face() + placed(headgear, 0, -56) + placed(held, 14, -34) + arm
 }
 
-pub fn hair(color: Str) -> Piece {
+pub fn hair(color: Literal) -> Piece {
   glass(color, "M8 -4 C7 -13 -11 -13 -10 1 Q-10 6 -6 7 Q-4 0 -4 -4 Q3 -3 8 -4 Z")
 }
 
-pub fn hood(color: Str) -> Piece {
+pub fn hood(color: Literal) -> Piece {
   glass(
     color,
     "M0 -12 C-14 -12 -12 4 -13 13 Q0 17 11 12 C11 2 13 -12 0 -12 Z M1 -6 C10 -6 9 8 1 8 C-8 8 -8 -6 1 -6 Z",
   )
 }
 
-pub fn cap(color: Str) -> Piece { glass(color, "M-9 -4 L-11 -11 Q0 -16 11 -11 L9 -4 Z") }
+pub fn cap(color: Literal) -> Piece { glass(color, "M-9 -4 L-11 -11 Q0 -16 11 -11 L9 -4 Z") }
 
-pub fn brimmed_hat(color: Str) -> Piece {
+pub fn brimmed_hat(color: Literal) -> Piece {
   glass(color, "M-15 -4 L-7 -8 C-7 -16 7 -16 7 -8 L15 -4 Z")
 }
 
-pub fn beard(color: Str) -> Piece { glass(color, "M-7 3 Q1 8 8 3 Q8 13 1 19 Q-6 13 -7 3 Z") }
+pub fn beard(color: Literal) -> Piece { glass(color, "M-7 3 Q1 8 8 3 Q8 13 1 19 Q-6 13 -7 3 Z") }
 
-pub fn staff(color: Str = oak) -> Piece { glass(color, "M-1.3 -26 h2.6 V35 h-2.6 Z") }
+pub fn staff(color: Literal = oak) -> Piece { glass(color, "M-1.3 -26 h2.6 V35 h-2.6 Z") }
 
-pub fn cross(color: Str) -> Piece {
+pub fn cross(color: Literal) -> Piece {
   glass(color, "M-1.5 2 V-11 H-6 V-14 H-1.5 V-19 H1.5 V-14 H6 V-11 H1.5 V2 Z")
 }
 
@@ -52,11 +52,11 @@ pub fn scroll() -> Picture {
   [glass(white, "M0 -10 H11 V12 H0 Z"), line("M3 -6 h6 M3 -2 h6 M3 2 h6 M3 6 h4")]
 }
 
-pub fn book(color: Str) -> Picture {
+pub fn book(color: Literal) -> Picture {
   [glass(color, "M-2 -14 H10 V1 H-2 Z"), oval(straw, 4, -7, 2.4, 3)]
 }
 
-pub fn sack(color: Str) -> Piece { glass(color, "M-1 1 C-12 16 13 18 3 1 L5 -4 H-3 Z") }
+pub fn sack(color: Literal) -> Piece { glass(color, "M-1 1 C-12 16 13 18 3 1 L5 -4 H-3 Z") }
 
 // She kneels, so she's only about fifty units tall.
 pub fn perrine(is_glad: Bool) -> Picture {

@@ -1,23 +1,23 @@
 // Pictures are lists of pieces, from back to front. A piece's shape is written as an SVG path.
 import ../rose/geometry { Point, origin }
 
-pub const ink = "#1a1216"
-pub const white = "#f6f0e2"
-pub const gray = "#9aa3b5"
-pub const slate = "#4d5266"
-pub const black = "#2c2836"
-pub const ruby = "#c0233c"
-pub const rust = "#c2622d"
-pub const straw = "#eec564"
-pub const oak = "#8a5630"
-pub const green = "#2e8f55"
-pub const teal = "#23898f"
-pub const azure = "#4f86e8"
-pub const ice = "#cbe7fb"
-pub const violet = "#7c3f9d"
-pub const skin = "#f5cfa8"
-pub const pink = "#f9b4b4"
-pub const blush = "#e9848f"
+pub const ink: Literal = "#1a1216"
+pub const white: Literal = "#f6f0e2"
+pub const gray: Literal = "#9aa3b5"
+pub const slate: Literal = "#4d5266"
+pub const black: Literal = "#2c2836"
+pub const ruby: Literal = "#c0233c"
+pub const rust: Literal = "#c2622d"
+pub const straw: Literal = "#eec564"
+pub const oak: Literal = "#8a5630"
+pub const green: Literal = "#2e8f55"
+pub const teal: Literal = "#23898f"
+pub const azure: Literal = "#4f86e8"
+pub const ice: Literal = "#cbe7fb"
+pub const violet: Literal = "#7c3f9d"
+pub const skin: Literal = "#f5cfa8"
+pub const pink: Literal = "#f9b4b4"
+pub const blush: Literal = "#e9848f"
 
 // Glass is filled and set in lead. A line is painted on, and has a width.
 pub type Finish = glass | line(F64)
@@ -29,22 +29,24 @@ pub data Placement {
   down: Point = Point(0.0, 1.0),
 }
 
-pub data Piece { path: Text, color: Text, finish: Finish, placement: Placement = Placement {} }
+pub data Piece { path: Text, color: Literal, finish: Finish, placement: Placement = Placement {} }
 
 pub type Picture = List<Piece>
 
-pub fn glass(color: Str, path: Str) -> Piece { Piece { path, color, finish: :glass } }
+pub fn glass(color: Literal, path: Str) -> Piece { Piece { path, color, finish: :glass } }
 
-pub fn line(path: Str, color: Str = ink, width: F64 = 0.8) -> Piece {
+pub fn line(path: Str, color: Literal = ink, width: F64 = 0.8) -> Piece {
   Piece { path, color, finish: :line(width) }
 }
 
-pub fn oval(color: Str, x: F64, y: F64, across: F64, down: F64) -> Piece {
+pub fn oval(color: Literal, x: F64, y: F64, across: F64, down: F64) -> Piece {
   half = "a{across} {down} 0 1 0"
   glass(color, "M{x - across} {y} {half} {2.0 * across} 0 {half} {-2.0 * across} 0 Z")
 }
 
-pub fn disc(color: Str, x: F64, y: F64, radius: F64) -> Piece { oval(color, x, y, radius, radius) }
+pub fn disc(color: Literal, x: F64, y: F64, radius: F64) -> Piece {
+  oval(color, x, y, radius, radius)
+}
 
 // Mirrors, scales and turns a picture, in that order, and then puts its origin at (x, y).
 pub fn placed(

@@ -111,7 +111,7 @@ fn emblem() -> Picture {
     + border()
 }
 
-fn rays(colors: [Str]) -> Picture {
+fn rays(colors: [Literal]) -> Picture {
   count = 18
   List.filled_by(count, index => {
     from = polar(100, tau * F64(index) / F64(count))

@@ -5,7 +5,7 @@ import ./piece {
   white,
 }
 
-pub fn ground(color: Str) -> Picture {
+pub fn ground(color: Literal) -> Picture {
   [
     glass(color, "M-99 14 Q0 2 99 14 A100 100 0 0 1 -99 14 Z"),
     line(
@@ -16,14 +16,14 @@ pub fn ground(color: Str) -> Picture {
   ]
 }
 
-fn cloud(color: Str) -> Piece {
+fn cloud(color: Literal) -> Piece {
   glass(
     color,
     "M-18 0 C-27 0 -26 -11 -17 -10 C-16 -21 -2 -22 2 -14 C9 -20 19 -15 17 -9 C26 -9 25 0 18 0 Z",
   )
 }
 
-fn sun(color: Str) -> Picture {
+fn sun(color: Literal) -> Picture {
   var rays: Picture = []
   for ray in 0..12 {
     rays.extend(placed([glass(color, "M-3.5 -10 L0 -21 L3.5 -10 Z")], 0, 0, degrees: F64(30 * ray)))
@@ -33,7 +33,7 @@ fn sun(color: Str) -> Picture {
 }
 
 // A light line with a dark edge shows against both a gold sky and a blue one.
-fn streak(path: Str, color: Str, width: F64) -> Picture {
+fn streak(path: Str, color: Literal, width: F64) -> Picture {
   [line(path, width: width + 1.8), line(path, color: color, width: width)]
 }
 
@@ -51,7 +51,9 @@ fn on_the_right(picture: [Piece]) -> Picture { placed(picture, 50, -55, is_mirro
 
 fn on_both_sides(picture: [Piece]) -> Picture { on_the_left(picture) + on_the_right(picture) }
 
-fn shower(color: Str, thing: [Piece]) -> Picture { on_both_sides(falling(thing) + [cloud(color)]) }
+fn shower(color: Literal, thing: [Piece]) -> Picture {
+  on_both_sides(falling(thing) + [cloud(color)])
+}
 
 fn rainbow() -> Picture {
   var bands: Picture = []

@@ -34,7 +34,7 @@ fn legs(hind: F64, fore: F64) -> Picture {
   leg(blush, -9, hind) + leg(blush, 17, fore) + leg(pink, -17, hind) + leg(pink, 9, fore)
 }
 
-fn leg(color: Str, x: F64, degrees: F64) -> Picture {
+fn leg(color: Literal, x: F64, degrees: F64) -> Picture {
   placed(
     [glass(color, "M-5 -3 H5 L3 13 H-3 Z"), glass(oak, "M-3 13 H3 L3.5 17 H-3 Z")],
     x,
