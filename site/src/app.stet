@@ -1,5 +1,5 @@
 import ./court/jury { Jury }
-import ./filters { Count, Filters }
+import ./filters { Count, Filters, Veins }
 import ./jury_sheet { JuryButton }
 import ./stage { Stage }
 import ./story_panel { StoryPanel }
@@ -30,6 +30,7 @@ view Page() {
       </div>
       <Count/>
       <Filters/>
+      <Veins/>
     </aside>
   </main>
 }

@@ -28,6 +28,12 @@ section :global([role=tabpanel]) { display: block; margin: 0; padding: 0.4rem 0 
 .picks p { margin: 0 0.4rem; color: var(--faded); font-size: 0.9rem; font-style: italic }
 .pick { color: var(--gold) }
 
+.veins { margin-top: auto; padding-top: 0.6rem; border-top: 1px solid var(--rule) }
+.veins h2 { margin: 0 0 0.4rem; color: var(--gold); font-size: 1.1rem; font-weight: 400 }
+.veins div { display: grid; grid-template-columns: repeat(3, auto); gap: 0.3rem }
+.veins [aria-pressed=true] { background: var(--gold); color: var(--ink) }
+.cause { min-height: 2lh; margin: 0.5rem 0 0; color: var(--faded); font-size: 0.9rem; font-style: italic; line-height: 1.3 }
+
 @media (pointer: coarse) {
   .choice { min-height: 2.5rem }
 }

@@ -4,6 +4,7 @@ import widgets/tabs
 import ./court/census { every_trial }
 import ./court/filter { Filter, Pick, Tally }
 import ./court/trial { Factor }
+import ./court/veins { Vein, known_veins }
 import ./visit
 
 table where_to_look(factor: Factor) -> Str {
@@ -69,4 +70,29 @@ view Picks() {
     </button>
   }
   <button class="small ghost" on.click={visit.set_filter(Filter {})}>"Light it all"</button>
+}
+
+pub view Veins() {
+  <section class="veins">
+    <h2>"Veins of mercy"</h2>
+    <div>
+      for vein in known_veins {
+        <button class="small" aria-pressed={vein.is_lit_by(visit.filter)} on.click={follow(vein)}>
+          {vein.title}
+        </button>
+      }
+    </div>
+    <p class="cause">
+      if known_veins.first_where(vein => vein.is_lit_by(visit.filter)) is some(vein) {
+        {vein.cause}
+      } else {
+        "Every streak of gold has a cause. Here are six, and the rest are yours to find."
+      }
+    </p>
+  </section>
+}
+
+fn follow(vein: Vein) {
+  visit.set_filter(Filter { picks: if vein.is_lit_by(visit.filter) { [] } else { vein.picks } })
+  visit.show_all()
 }

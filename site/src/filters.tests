@@ -36,3 +36,16 @@ test "a filter dims the other glass, and leaves its own alight" {
   settle()
   expect glow_at(tab, pixel) == :gold
 }
+
+test "a vein sets the filter and gives its cause, and is recognized when it's found by hand" {
+  tab = open_window()
+  pick(tab, :judge, "The Bishop")
+  tab.click("A wet nap")
+  expect tab.texts(css(".pick")) == ["Rain", "She falls asleep"]
+  expect tab.texts(css(".count")) == ["She goes home in 608 of 1,000 trials"]
+  tab.click("A wet nap")
+  expect tab.count(css(".pick")) == 0 and not tab.has_text(css(".cause"), "Rain eases")
+  pick(tab, :antic, "She falls asleep")
+  pick(tab, :weather, "Rain")
+  expect tab.has_text(css(".cause"), "Rain eases")
+}
