@@ -26,6 +26,7 @@ view Page() {
     </div>
     <aside>
       <div class="invitations">
+        <button class="primary" on.click={visit.open_at_random()}>"Hear a trial"</button>
         <JuryButton label="Meet the jury" title="The jury at dawn" jury={Jury.at_dawn()}/>
       </div>
       <Count/>

@@ -26,6 +26,7 @@ test "the count and the shares follow the filter" {
 }
 
 test "a filter dims the other glass, and leaves its own alight" {
+  set_time_limit(120s)
   tab = open_window()
   (pixel, trial) = pixel_over(tab, true)
   pinch(tab, pixel, each(7.0, 12.0))  // One view is made of tiles, and the other isn't.

@@ -2,6 +2,9 @@
 import browser
 import extra/gestures
 import extra/zoomable/buttons { Buttons }
+import ./court/hearing { hold }
+import ./court/story { verdict_of }
+import ./court/trial { Factor, Trial }
 import ./paint/painter { Painter }
 import ./paint/sight { Sight }
 import ./rose/camera { Frame, deepest_zoom }
@@ -56,6 +59,17 @@ fn steer_by_key(event: KeyEvent) {
 
 pub view Stage() {
   var pointers = gestures.Pointers.new()
+  var mouse: Point? = none
+  live pointed_at = if @mouse is some(pixel) and not visit.is_gliding {
+    visit.trial_under(pixel)
+  } else {
+    none
+  }
+
+  fn move(event: PointerEvent) {
+    @mouse = if event.touch { none } else { Point(event.x, event.y) }
+    if @pointers.move(event) is some(motion) { visit.steer(motion) }
+  }
 
   fn lift(event: PointerEvent) {
     if @pointers.lift(event) {
@@ -72,7 +86,8 @@ pub view Stage() {
       aria-label="The rose window. The arrow keys move it, plus and minus zoom, and Enter opens a trial."
       on.mount={await keep_painted(element)}
       on.pointerdown={if event.button == 0 { @pointers.press(event) }}
-      on.pointermove={if @pointers.move(event) is some(motion) { visit.steer(motion) }}
+      on.pointermove={move(event)}
+      on.pointerleave={@mouse = none}
       on.pointerup={lift(event)}
       on.pointercancel={@pointers.cancel(event)}
       on.wheel={
@@ -82,6 +97,11 @@ pub view Stage() {
       }
       on.keydown={steer_by_key(event)}
     ></canvas>
+    if @pointed_at is some(trial) and visit.told != trial {
+      <Caption trial={trial}/>
+    } else if visit.camera.zoom == 1.0 {
+      <p class="hint">"Choose any shard." <span>"Scroll or pinch to go closer."</span></p>
+    }
     // It's a long way down to one shard, so each press counts twice.
     <div class="corner">
       <Buttons
@@ -90,5 +110,14 @@ pub view Stage() {
         on.zoom={visit.zoom_by(value * value)}
       />
     </div>
+  </div>
+}
+
+view Caption(trial: Trial) {
+  live jury = hold(trial)
+
+  <div class="caption" class.home={@jury.acquits()}>
+    <strong>{verdict_of(@jury)}</strong>
+    for factor in Factor.all { <span>{trial.label(factor)}</span> }
   </div>
 }

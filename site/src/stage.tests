@@ -28,3 +28,35 @@ test "a drag carries the glass with it" {
   settle()
   expect glow_at(tab, Point(700.0, 500.0)) == :gold
 }
+
+test "pointing at a shard names its trial" {
+  tab = open_window()
+  (pixel, trial) = pixel_over(tab, true)
+  tab.point_at(css("canvas"), pixel.x, pixel.y)
+  expect tab.has_text(css(".caption strong"), "She goes home")
+  expect tab.texts(css(".caption span")) == Factor.all.map(factor => trial.label(factor))
+  tab.hover("Hear a trial")
+  expect tab.count(css(".caption")) == 0
+}
+
+test "a touch that's interrupted opens nothing, and the next tap still works" {
+  tab = open_window()
+  tab.finger_down(css("canvas"), 300.0, 250.0)
+  tab.cancel_touch()
+  settle()
+  expect tab.is_disabled("Zoom out")
+  tab.tap(css("canvas"))
+  settle()
+  expect tab.count(css("article")) == 1
+}
+
+test "dragging another scene above the story changes the story to match" {
+  tab = open_window("/?trial=93002")
+  tab.point_at(css("canvas"), 880.0, 270.0)
+  neighbor = tab.texts(css(".caption span"))
+  expect neighbor.size == 5 and neighbor != tab.texts(css("article h3"))
+  tab.pointer_down()
+  tab.point_at(css("canvas"), 464.0, 235.0)
+  tab.pointer_up()
+  expect tab.texts(css("article h3")) == neighbor
+}

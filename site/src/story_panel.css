@@ -19,7 +19,7 @@ article.home { --verdict: var(--affection) }
 
 header { display: flex; gap: 0.5rem; align-items: center }
 .outcome { flex: 1 }
-h2 { display: inline; margin: 0 0.6rem 0 0; color: var(--verdict); font-size: 1.45rem; font-weight: 400 }
+h2 { display: inline-block; margin: 0 0.6rem 0 0; color: var(--verdict); font-size: 1.45rem; font-weight: 400 }
 p { margin: 0 }
 .serial { color: var(--faint-ink); font-size: 0.85rem; white-space: nowrap }
 .ending { font-size: 0.95rem; font-style: italic; line-height: 1.25 }

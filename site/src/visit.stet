@@ -14,6 +14,7 @@ pub live glazing = Glazing()
 
 pub var frame = Frame { width: 1.0, height: 1.0 }
 pub var camera = Camera {}
+pub live is_gliding = glide.running
 pub var filter = Filter {}
 
 // The trial whose story is open.
@@ -80,6 +81,12 @@ pub fn open(trial: Trial) {
   glide(close_up(room_of(trial), @frame), trial)
 }
 
+// No filter is ever empty, since every combination has been tried.
+pub fn open_at_random() {
+  lit = @filter.trials()
+  open(lit[Random.below(lit.size)])
+}
+
 pub fn rescue(from: Trial, to: Trial) {
   open(to)
   @last_rescue = Rescue { from, to }
@@ -115,6 +122,10 @@ action glide(destination: Camera, subject: Trial?, pause: Duration = 0s) {
   if not Window.matches_media("(prefers-reduced-motion: reduce)") { await fly_to(destination) }
   @camera = destination
   @told = subject
+
+  // On a narrow screen, the page may have been scrolled past the place where a story begins.
+  await next_draw()
+  if subject is not none { Window.scroll_to("story") }
 }
 
 fn fly_to(destination: Camera) {

@@ -103,7 +103,7 @@ fn jury_box(merciful: [Juror]) -> Picture {
 
 // The hub of the window shows the two of them before any of this happened.
 fn emblem() -> Picture {
-  rays(["#8f1730", "#a81d38", "#7a142e"])
+  rays(["#4a2a8c", "#5d38a6", "#3b2075"])
     + [glass(green, "M-92 40 Q0 22 92 40 A100 100 0 0 1 -92 40 Z")]
     + placed(perrine(true), 53, 52, scale: 1.9, is_mirrored: true)
     + placed(sow(:nuzzles), -36, 12, scale: 1.6)

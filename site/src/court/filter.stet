@@ -25,6 +25,10 @@ pub fn Filter.allows(self, trial: Trial) -> Bool {
   )
 }
 
+pub fn Filter.trials(self) -> List<Trial> {
+  List.filled_by(trial_count, number => Trial.numbered(number)).filter(trial => @allows(trial))
+}
+
 pub data Tally { trials: Int = 0, acquittals: Int = 0 }
 
 fn Tally.add(edit self, goes_home: Bool) {

@@ -1,0 +1,40 @@
+import test_tabs { css, wait }
+import ./helpers { open_window, settle }
+
+with test_tabs
+
+test "a trial heard at random is a lit one, even if the button is pressed twice" {
+  set_time_limit(120s)
+  tab = open_window()
+  tab.click("The duet")
+  tab.click("Hear a trial")
+  wait(500ms)
+  tab.click("Hear a trial")
+  settle()
+  expect tab.texts(css("article h3"))[3..] == ["The minstrel", "She sings"]
+}
+
+test "with reduced motion, there's no glide to wait for" {
+  tab = open_window()
+  tab.set_reduced_motion(true)
+  tab.click("Hear a trial")
+  wait(50ms)
+  expect tab.count(css("article")) == 1
+}
+
+test "on a phone, the story begins just beneath the scene, and nothing spills sideways" {
+  set_time_limit(120s)
+  tab = open_window()
+  tab.resize(360, 740)
+  tab.click("A miracle")
+  tab.click("Hear a trial")
+  settle()
+  (canvas, story) = (tab.bounding_box(css("canvas")), tab.bounding_box(css("#story")))
+  expect story.y.is_near(canvas.y + canvas.height, 1.0)
+  expect not tab.overflows_horizontally(css("html"))
+}
+
+test "no run of random clicks and keys breaks the page" {
+  set_time_limit(180s)
+  open_window().run_random_steps(40)
+}
