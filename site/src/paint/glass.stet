@@ -48,13 +48,17 @@ fn Glass.paint_tile(self, index: Int, sharpness: F64, filter: Filter) -> Tile {
     @paint_shard(pen, light, trial, filter.allows(trial))
   }
 
+  // Shards this small are mostly edge, and half transparent, so they need a second coat.
+  pen.reset_transform()
+  pen.draw_image(pen.canvas, 0, 0)
   Tile { picture: pen.canvas, sharpness, filter }
 }
 
 // Tiles come in two sizes. Only those in a zoomed view are the larger, which bounds their memory.
 fn sharpness_for(light: Light, sight: Sight) -> F64 {
   is_magnified = sight.camera.zoom > 2.2 and light.bounds.overlaps(sight.bounds())
-  sight.frame.fitted_scale() * sight.frame.pixel_ratio * (if is_magnified { 6.0 } else { 2.0 })
+  fitted = sight.frame.fitted_scale() * sight.frame.pixel_ratio
+  if is_magnified { min(6.0 * fitted, 3000.0) } else { min(2.0 * fitted, 1400.0) }
 }
 
 // Repaints a few of the tiles that are out of date, and returns whether that was all of them.
@@ -67,6 +71,9 @@ pub fn Glass.refresh(edit self, sight: Sight) -> Bool {
     }
 
     if repainted == tiles_a_frame { return false }
+
+    // Browsers are slow to free a canvas that's merely forgotten.
+    if @tiles[index] is some(stale) { stale.picture.width = 0 }
     @tiles[index] = @paint_tile(index, sharpness, sight.filter)
     repainted += 1
   }
