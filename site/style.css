@@ -24,7 +24,14 @@
 body { margin: 0; background: var(--night) }
 
 /* A trial's five acts stand side by side, like the panels under an altarpiece. */
-.acts { display: grid; flex: 1; grid-template-columns: repeat(5, minmax(0, 1fr)); margin: 0 -0.6rem; padding: 0; list-style: none }
+.acts {
+  display: grid;
+  flex: 1;
+  grid-template-columns: repeat(5, minmax(0, 1fr));
+  margin: 0 -0.6rem;
+  padding: 0;
+  list-style: none;
+}
 .acts > li { display: flex; flex-direction: column; gap: 0.3rem; margin: 0; padding: 0.2rem 0.6rem }
 .acts > li + li { border-inline-start: 1px solid #c9b68c }
 .acts h3 { margin: 0; color: #8f1730; font-size: 0.95rem; font-weight: 700 }

@@ -6,12 +6,29 @@ main {
   color: var(--vellum);
 }
 
-header, aside { padding-inline: 1.4rem; border-inline-end: 1px solid var(--rule); background: var(--wall) }
+header, aside {
+  padding-inline: 1.4rem;
+  border-inline-end: 1px solid var(--rule);
+  background: var(--wall);
+}
 header { grid-area: title; display: block; padding-top: 1.2rem }
-h1 { margin: 0 0 0.4rem; color: var(--gold); font-size: 1.85rem; font-weight: 400; letter-spacing: 0 }
+h1 {
+  margin: 0 0 0.4rem;
+  color: var(--gold);
+  font-size: 1.85rem;
+  font-weight: 400;
+  letter-spacing: 0;
+}
 header p { margin: 0; color: var(--faded); font-size: 0.95rem; line-height: 1.35 }
 
-aside { grid-area: controls; display: flex; flex-direction: column; gap: 0.4rem; padding-block: 0.6rem 1rem; overflow-y: auto }
+aside {
+  grid-area: controls;
+  display: flex;
+  flex-direction: column;
+  gap: 0.4rem;
+  padding-block: 0.6rem 1rem;
+  overflow-y: auto;
+}
 
 .invitations { display: grid; grid-template-columns: 1fr 1fr; gap: 0.5rem; margin-block: 0.2rem }
 

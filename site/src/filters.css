@@ -18,13 +18,24 @@ section :global([role=tabpanel]) { display: block; margin: 0; padding: 0.4rem 0 
   cursor: pointer;
 }
 .choice:hover { background: #ffffff10 }
-.choice[aria-pressed=true] { background: #f3c24b24; color: var(--gold); box-shadow: inset 2px 0 var(--gold) }
+.choice[aria-pressed=true] {
+  background: #f3c24b24;
+  color: var(--gold);
+  box-shadow: inset 2px 0 var(--gold);
+}
 
 .bar { display: flex; height: 0.45rem; border-radius: 1px; background: #1c349a; overflow: hidden }
 .bar span { background: var(--gold); transition: width 0.4s }
 .share { color: var(--faded); font-size: 0.85rem; text-align: end }
 
-.picks { display: flex; flex-wrap: wrap; gap: 0.3rem; align-items: center; min-height: 2rem; outline: none }
+.picks {
+  display: flex;
+  flex-wrap: wrap;
+  gap: 0.3rem;
+  align-items: center;
+  min-height: 2rem;
+  outline: none;
+}
 .picks p { margin: 0 0.4rem; color: var(--faded); font-size: 0.9rem; font-style: italic }
 .pick { color: var(--gold) }
 
@@ -32,7 +43,14 @@ section :global([role=tabpanel]) { display: block; margin: 0; padding: 0.4rem 0 
 .veins h2 { margin: 0 0 0.4rem; color: var(--gold); font-size: 1.1rem; font-weight: 400 }
 .veins div { display: grid; grid-template-columns: repeat(3, auto); gap: 0.3rem }
 .veins [aria-pressed=true] { background: var(--gold); color: var(--ink) }
-.cause { min-height: 2lh; margin: 0.5rem 0 0; color: var(--faded); font-size: 0.9rem; font-style: italic; line-height: 1.3 }
+.cause {
+  min-height: 2lh;
+  margin: 0.5rem 0 0;
+  color: var(--faded);
+  font-size: 0.9rem;
+  font-style: italic;
+  line-height: 1.3;
+}
 
 @media (pointer: coarse) {
   .choice { min-height: 2.5rem }

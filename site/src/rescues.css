@@ -15,7 +15,14 @@ p { margin: 0 }
 }
 .rescue:hover { background: #ffeaa6 }
 
-.admission { display: grid; gap: 0.7rem; justify-items: center; max-width: 34rem; margin: 1.6rem auto; text-align: center }
+.admission {
+  display: grid;
+  gap: 0.7rem;
+  justify-items: center;
+  max-width: 34rem;
+  margin: 1.6rem auto;
+  text-align: center;
+}
 .admission .answer { color: var(--grudge); font-size: 1.6rem; line-height: 1.2 }
 .admission .rescue { padding: 0.5rem 0.9rem; font-size: 1rem }
 

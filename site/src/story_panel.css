@@ -19,7 +19,13 @@ article.home { --verdict: var(--affection) }
 
 header { display: flex; gap: 0.5rem; align-items: center }
 .outcome { flex: 1 }
-h2 { display: inline-block; margin: 0 0.6rem 0 0; color: var(--verdict); font-size: 1.45rem; font-weight: 400 }
+h2 {
+  display: inline-block;
+  margin: 0 0.6rem 0 0;
+  color: var(--verdict);
+  font-size: 1.45rem;
+  font-weight: 400;
+}
 p { margin: 0 }
 .serial { color: var(--faint-ink); font-size: 0.85rem; white-space: nowrap }
 .ending { font-size: 0.95rem; font-style: italic; line-height: 1.25 }
@@ -39,7 +45,13 @@ del { margin-top: -0.45rem; color: var(--faint-ink); font-size: 0.85rem; line-he
 .affection { color: var(--affection) }
 
 .hands { display: flex; gap: 2px; align-items: center; font-size: 0.8rem; white-space: nowrap }
-.hands i { flex: 0 1 0.55rem; height: 0.85rem; border-radius: 50% 50% 0 0 / 60% 60% 0 0; background: #2444b8; box-shadow: inset 0 0 0 1px var(--ink) }
+.hands i {
+  flex: 0 1 0.55rem;
+  height: 0.85rem;
+  border-radius: 50% 50% 0 0 / 60% 60% 0 0;
+  background: #2444b8;
+  box-shadow: inset 0 0 0 1px var(--ink);
+}
 .hands .merciful { background: #ffc425 }
 .hands span { margin-inline-start: 0.25rem }
 

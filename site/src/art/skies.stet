@@ -65,46 +65,57 @@ fn rainbow() -> Picture {
   bands
 }
 
-pub fn landscape(weather: Weather) -> Picture {
+fn fog() -> Picture {
+  high = "M-6 -22 q10 -4 22 0 M-18 -8 q10 -5 20 0 t18 0 M-28 6 q12 -5 24 0 t20 0"
+  low = "M-36 20 q14 -5 28 0 t24 0 M-40 34 q14 -5 28 0 t26 0"
+  streak("{high} {low}", "#d5dae6", 6.0)
+}
+
+fn gusts() -> Picture {
+  path = "M-18 -6 H8 c10 0 8 -13 0 -9 M-28 6 H12 c9 0 7 11 0 8 M-36 22 H-4 c10 0 8 13 0 9"
+  streak(path, white, 2.0)
+}
+
+fn haze() -> Picture {
+  path = "M-14 22 q-6 -7 0 -14 t0 -14 M-2 16 q-6 -7 0 -14 t0 -14 M10 10 q-6 -7 0 -14 t0 -14"
+  streak(path, rust, 2.0)
+}
+
+fn storm() -> Picture {
+  [glass(white, "M-4 -2 L-14 17 H-6 L-14 38 L6 11 H-2 L6 -2 Z"), cloud(slate)]
+}
+
+fn icicles() -> Picture {
+  points = "-39 45 -34 18 -28 34 -23 2 -16 24 -11 -10 -4 14 1 -19 8 0 13 -26 19 -12 25 -41"
+  [glass(ice, "M-44 24 L{points} Q-26 -26 -44 24 Z")]
+}
+
+fn sky(weather: Weather) -> Picture {
   match weather {
-    :sun => on_the_left(sun(straw)) + on_the_right([cloud(white)]) + ground(green)
-    :rain => shower(gray, [glass(ice, "M0 -5 Q-6 4 0 4 Q6 4 0 -5 Z")]) + ground("#27765c")
-    :fog => on_both_sides(
-      streak(
-        "M-6 -22 q10 -4 22 0 M-18 -8 q10 -5 20 0 t18 0 M-28 6 q12 -5 24 0 t20 0 M-36 20 q14 -5 28 0 t24 0 M-40 34 q14 -5 28 0 t26 0",
-        "#d5dae6",
-        6.0,
-      )
-    ) + ground("#7f9c8f")
-    :wind => on_both_sides(
-      streak(
-        "M-18 -6 H8 c10 0 8 -13 0 -9 M-28 6 H12 c9 0 7 11 0 8 M-36 22 H-4 c10 0 8 13 0 9",
-        white,
-        2.0,
-      )
-    ) + ground("#4f9a4a")
-    :heat => on_the_left(placed(sun(ruby), 0, 4, scale: 1.2))
-      + on_the_right(
-        streak(
-          "M-14 22 q-6 -7 0 -14 t0 -14 M-2 16 q-6 -7 0 -14 t0 -14 M10 10 q-6 -7 0 -14 t0 -14",
-          rust,
-          2.0,
-        )
-      )
-      + ground("#a8863c")
-    :thunder => on_both_sides([
-      glass(white, "M-4 -2 L-14 17 H-6 L-14 38 L6 11 H-2 L6 -2 Z"),
-      cloud(slate),
-    ]) + ground("#215c48")
-    :hail => shower(slate, [disc(white, 0, 0, 3)]) + ground("#6b8248")
-    :frost => on_both_sides([
-      glass(
-        ice,
-        "M-44 24 L-39 45 L-34 18 L-28 34 L-23 2 L-16 24 L-11 -10 L-4 14 L1 -19 L8 0 L13 -26 L19 -12 L25 -41 Q-26 -26 -44 24 Z",
-      ),
-    ]) + ground("#9cc9c6")
+    :sun => on_the_left(sun(straw)) + on_the_right([cloud(white)])
+    :rain => shower(gray, [glass(ice, "M0 -5 Q-6 4 0 4 Q6 4 0 -5 Z")])
+    :fog => on_both_sides(fog())
+    :wind => on_both_sides(gusts())
+    :heat => on_the_left(placed(sun(ruby), 0, 4, scale: 1.2)) + on_the_right(haze())
+    :thunder => on_both_sides(storm())
+    :hail => shower(slate, [disc(white, 0, 0, 3)])
+    :frost => on_both_sides(icicles())
     :snow => shower(white, streak("M0 -4 V4 M-3.5 -2 L3.5 2 M3.5 -2 L-3.5 2", white, 1.1))
-      + ground("#e6eef7")
-    :rainbow => rainbow() + ground("#3aa35e")
+    :rainbow => rainbow()
   }
 }
+
+table grass_in(weather: Weather) -> Literal {
+  :sun     => green
+  :rain    => "#27765c"
+  :fog     => "#7f9c8f"
+  :wind    => "#4f9a4a"
+  :heat    => "#a8863c"
+  :thunder => "#215c48"
+  :hail    => "#6b8248"
+  :frost   => "#9cc9c6"
+  :snow    => "#e6eef7"
+  :rainbow => "#3aa35e"
+}
+
+pub fn landscape(weather: Weather) -> Picture { sky(weather) + ground(grass_in(weather)) }
