@@ -1,4 +1,5 @@
 import ./jury { Heart, Juror }
+import ./story { Passage, story_of }
 
 // Rain takes 1 from every hunger and gives the parents 1 affection. The Elder takes 1 from the
 // traders' grudge, the watchman adds 1 to everyone's, the fool takes that back and gives the merry
@@ -46,12 +47,25 @@ fn phrases(trial: Trial) -> List<(Text, Bool)> {
   ]
 }
 
-test "no event speaks of a person or a weather that isn't there" (trial: Trial) {
-  var jury = Jury.at_dawn()
-  for act in Factor.all {
-    event = event_in(trial, act, jury)
-    words = event.telling.replace("\n", " ")
+fn words_of(passage: Passage) -> Text { passage.event.telling.replace("\n", " ") }
+
+test "no story speaks of a person or a weather that isn't there" {
+  set_time_limit(120s)
+  for number in 0..100_000 {
+    trial = Trial.numbered(number)
+    words = story_of(trial).map(words_of).join(" ")
     for (phrase, is_true) in phrases(trial) { expect is_true or not words.contains(phrase) }
-    jury = after_hearing(jury, event)
+  }
+}
+
+test "every story names its own witness, advocate and antic" {
+  set_time_limit(120s)
+  for number in 0..100_000 {
+    trial = Trial.numbered(number)
+    for passage in story_of(trial)[2..] {
+      title = trial.label(passage.act).split(' ').list()
+      name = if title[0] == "Perrine" { title[0] } else { title[1] }
+      expect words_of(passage).contains(name)
+    }
   }
 }
