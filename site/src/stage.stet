@@ -59,6 +59,7 @@ fn steer_by_key(event: KeyEvent) {
 
 pub view Stage() {
   var pointers = gestures.Pointers.new()
+  var taps = gestures.Taps.new()
   var mouse: Point? = none
   live pointed_at = if @mouse is some(pixel) and not visit.is_gliding {
     visit.trial_under(pixel)
@@ -73,7 +74,8 @@ pub view Stage() {
 
   fn lift(event: PointerEvent) {
     if @pointers.lift(event) {
-      visit.open_at(Point(event.x, event.y))
+      // By the second click of a pair, another shard has already slid under the pointer.
+      if not @taps.is_double(event) { visit.open_at(Point(event.x, event.y)) }
     } else if @pointers.count() == 0 {
       visit.settle()
     }

@@ -1,4 +1,4 @@
-import test_tabs { css }
+import test_tabs { css, wait }
 import ./helpers { glow_at, open_window, pixel_over, settle, pinch }
 import ./rose/geometry { Point }
 
@@ -59,4 +59,18 @@ test "dragging another scene above the story changes the story to match" {
   tab.point_at(css("canvas"), 464.0, 235.0)
   tab.pointer_up()
   expect tab.texts(css("article h3")) == neighbor
+}
+
+test "a double click opens the shard that its first click chose" {
+  tab = open_window()
+  (pixel, trial) = pixel_over(tab, true)
+  tab.point_at(css("canvas"), pixel.x, pixel.y)
+  for _ in 0..2 {
+    tab.pointer_down()
+    tab.pointer_up()
+    wait(270ms)
+  }
+
+  settle()
+  expect tab.texts(css(".serial")) == ["Trial {trial.number().zero_pad(5)}"]
 }

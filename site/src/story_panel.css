@@ -28,7 +28,7 @@ h2 {
 }
 p { margin: 0 }
 .serial { color: var(--faint-ink); font-size: 0.85rem; white-space: nowrap }
-.ending { font-size: 0.95rem; font-style: italic; line-height: 1.25 }
+.ending { margin-top: -0.35rem; font-size: 0.95rem; font-style: italic; line-height: 1.25 }
 
 .ask, .quiet { flex: none; font-size: 1rem }
 .ask { min-width: 13.5rem; border: 0; background: #1c349a; color: #fff4d6 }
@@ -59,7 +59,13 @@ del { margin-top: -0.45rem; color: var(--faint-ink); font-size: 0.85rem; line-he
   header { position: relative; flex-wrap: wrap }
   .outcome { flex-basis: 100%; padding-inline-end: 2.2rem }
   .close { position: absolute; top: 0; right: -0.5rem }
+  .ending { margin-top: 0 }
   .telling { font-size: 1rem }
+}
+
+@media (60rem <= width < 72rem) {
+  h2 { font-size: 1.25rem }
+  .serial { display: none }
 }
 
 @media (width >= 95rem) {

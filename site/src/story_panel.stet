@@ -22,7 +22,6 @@ pub view StoryPanel(trial: Trial) {
       <div class="outcome">
         <h2>{verdict_of(@jury)}</h2>
         <span class="serial">"Trial {trial.number().zero_pad(5)}"</span>
-        <p class="ending">{ending_of(@jury)}</p>
       </div>
       if not @jury.acquits() {
         <button class="ask" on.click={@is_asking = not @is_asking}>
@@ -41,6 +40,7 @@ pub view StoryPanel(trial: Trial) {
         <Icon name={icons.x}/>
       </button>
     </header>
+    <p class="ending">{ending_of(@jury)}</p>
     if @is_asking {
       <Rescues trial={trial}/>
     } else {

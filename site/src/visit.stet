@@ -10,6 +10,9 @@ import ./rose/glazing { Glazing }
 import ./rose/reading { close_up, is_in_the_clear, reading_spot, story_zoom }
 import ./rose/tracery { rim_radius }
 
+// How far a tap may miss by, in pixels.
+const tap_reach = 12.0
+
 pub live glazing = Glazing()
 
 pub var frame = Frame { width: 1.0, height: 1.0 }
@@ -40,7 +43,11 @@ pub fn set_filter(wanted: Filter) { @filter = wanted }
 pub fn resize(measured: Frame) {
   if measured == @frame { return }
   @frame = measured
-  if @told is some(trial) { @camera = close_up(room_of(trial), measured) }
+  reframe()
+}
+
+fn reframe() {
+  if @told is some(trial) { @camera = close_up(room_of(trial), @frame) }
 }
 
 pub fn trial_under(pixel: Point) -> Trial? { @glazing.trial_at(@camera.point_under(pixel, @frame)) }
@@ -77,7 +84,7 @@ pub fn settle() {
 }
 
 pub fn open(trial: Trial) {
-  @last_rescue = none
+  if @told != trial { @last_rescue = none }
   glide(close_up(room_of(trial), @frame), trial)
 }
 
@@ -92,10 +99,12 @@ pub fn rescue(from: Trial, to: Trial) {
   @last_rescue = Rescue { from, to }
 }
 
-// A finger is much wider than a mullion, so a tap on the stone opens the nearest shard.
+// A tap that just misses the lit glass, or lands on the stone, opens what it was aimed at.
 pub fn open_at(pixel: Point) {
   point = @camera.point_under(pixel, @frame)
-  if point.distance_to(origin) < rim_radius { open(@glazing.trial_near(point)) }
+  if point.distance_to(origin) > rim_radius { return }
+  reach = tap_reach / @camera.scale(@frame)
+  open(@glazing.aimed_at(point, reach, @filter))
 }
 
 pub fn nearest_trial() -> Trial { @told else @glazing.trial_near(@camera.center) }
@@ -118,10 +127,12 @@ action glide(destination: Camera, subject: Trial?, pause: Duration = 0s) {
   restart if running
 
   if @told != subject { @told = none }
+  planned_for = copy @frame
   await sleep(pause)
   if not Window.matches_media("(prefers-reduced-motion: reduce)") { await fly_to(destination) }
   @camera = destination
   @told = subject
+  if @frame != planned_for { reframe() }
 
   // On a narrow screen, the page may have been scrolled past the place where a story begins.
   await next_draw()

@@ -1,4 +1,5 @@
 // Where each trial's shard is in the window, and which trial is at each place.
+import ../court/filter { Filter }
 import ../court/trial { Trial }
 import ./cutting { Shard, cut, shards_per_light, sow }
 import ./geometry { Bounds, Circle, Point }
@@ -80,4 +81,21 @@ pub fn Glazing.in_view(self, light_index: Int, view: Bounds) -> List<Trial> {
   }
 
   found
+}
+
+// A vein can be thinner than a pointer, so a lit shard within reach wins over a dim one that's hit.
+pub fn Glazing.aimed_at(self, point: Point, reach: F64, filter: Filter) -> Trial {
+  hit = @trial_near(point)
+  if filter.allows(hit) { return hit }
+  around = Bounds { left: point.x, top: point.y, right: point.x, bottom: point.y }.grown(reach)
+  var lit = List<Trial>()
+  for index in 0..lights.size {
+    for trial in @in_view(index, around) {
+      if filter.allows(trial) and @shard_of(trial).outline.depth_of(point) > -reach {
+        lit.push(trial)
+      }
+    }
+  }
+
+  lit.min_by(trial => @shard_of(trial).seed.distance_to(point)) else hit
 }

@@ -1,3 +1,4 @@
+import ../court/filter { Pick }
 import ../court/trial { trial_count }
 
 const rose = Glazing()
@@ -56,4 +57,13 @@ test "a shard is in view if even one of its corners is" {
 test "from the hub, the nearest glass is in the first petal's inner light" {
   expect rose.trial_near(Point(0.0, 0.0)).number() < 1000
   expect rose.trial_near(Point(0.0, 0.25)) == rose.trial_at(Point(0.0, 0.25))
+}
+
+test "a near miss opens the lit vein, and a wide one opens the dim shard that was hit" {
+  asleep = Filter { picks: [Pick { factor: :antic, choice: 4 }] }
+  digging = Trial.numbered(92_355)
+  point = rose.shard_of(digging).room.center
+  expect rose.aimed_at(point, 0.03, asleep).antic is :sleeps
+  expect rose.aimed_at(point, 0.0005, asleep) == digging
+  expect rose.aimed_at(point, 0.03, Filter {}) == digging
 }
