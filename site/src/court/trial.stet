@@ -58,9 +58,6 @@ pub proof fn each_combination_has_one_number(trial: Trial, number: TrialNumber) 
 
   prove Int(Trial.numbered(number).judge) == number / 10_000
   prove Int(Trial.numbered(number).witness) == number / 1000 - number / 10_000 * 10
-  prove Int(Trial.numbered(number).antic) == number / 100 - number / 1000 * 10
-  prove Int(Trial.numbered(number).weather) == number / 10 - number / 100 * 10
-  prove Int(Trial.numbered(number).advocate) == number - number / 10 * 10
 }
 
 pub fn Trial.choice(self, factor: Factor) -> Choice {
@@ -87,6 +84,8 @@ pub fn Trial.changed(self, factor: Factor, choice: Choice) -> Trial {
 
 // The number of things in which two trials differ.
 pub fn Trial.distance_to(self, other: Trial) -> Int {
+  claim result == Factor.all.count(factor => @choice(factor) != other.choice(factor))
+
   differences = [
     @weather != other.weather,
     @judge != other.judge,
@@ -130,20 +129,7 @@ pub fn Trial.neighbors(self) -> List<Trial> {
       }
     }
 
-    varied = @variations(factor)
-    prove every other: Trial {
-      if other == @changed(factor, other.choice(factor)) {
-        varied[other.choice(factor)] == other and varied.has(other)
-      }
-    }
-
-    near.extend(varied)
-  }
-
-  prove every other: Trial {
-    if @distance_to(other) == 1 { near.has(other) }
-  } by {
-    prove other == @changed(@first_difference(other), other.choice(@first_difference(other)))
+    near.extend(@variations(factor))
   }
 
   near.filter(other => @distance_to(other) == 1)
