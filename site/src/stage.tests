@@ -1,5 +1,5 @@
-import test_tabs { css, wait }
-import ./helpers { glow_at, open_window, pixel_over, settle, pinch }
+import test_tabs { BrowserTab, css, wait }
+import ./helpers { Glow, glow_at, open_window, pixel_over, settle, pinch }
 import ./rose/geometry { Point }
 
 with test_tabs
@@ -73,4 +73,23 @@ test "a double click opens the shard that its first click chose" {
 
   settle()
   expect tab.texts(css(".serial")) == ["Trial {trial.number().zero_pad(5)}"]
+}
+
+// The jurors' coats, from Odo to Ysabeau, in a scene that's framed above its story.
+fn coats(tab: BrowserTab) -> List<Glow> {
+  List.filled_by(9, seat => glow_at(tab, Point(464.0 + 23.5 * F64(seat - 4), 247.0)))
+}
+
+test "the scene shows how each juror voted, and slides back out from under its story" {
+  tab = open_window("/?trial=92417")
+  all_but_odo: List<Glow> = [:blue, :gold, :gold, :gold, :gold, :gold, :gold, :gold, :gold]
+  expect coats(tab) == all_but_odo
+  tab.point_at(css("canvas"), 464.0, 235.0)
+  tab.pointer_down()
+  tab.point_at(css("canvas"), 464.0, 400.0)
+  tab.pointer_up()
+  wait(250ms)
+  expect coats(tab) != all_but_odo
+  settle()
+  expect coats(tab) == all_but_odo
 }
