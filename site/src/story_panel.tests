@@ -46,6 +46,76 @@ test "the wheel interrupts a glide, and no story opens afterward" {
   expect tab.count(css("article")) == 0 and tab.is_enabled("Zoom out")
 }
 
+// These are the first trials to have each count of votes, from none to all nine.
+const endings: List<(Text, Text, Text)> = [
+  (
+    "00531",
+    "She is banished, 9 votes to 0",
+    "Not one hand is raised for her. Perrine goes on filling the trough until autumn.",
+  ),
+  (
+    "00001",
+    "She is banished, 8 votes to 1",
+    "Only Ysabeau would have kept her. Perrine walks with her as far as the boundary stone.",
+  ),
+  (
+    "00003",
+    "She is banished, 7 votes to 2",
+    "Only Guillot and Ysabeau would have kept her. "
+      + "Perrine walks with her as far as the boundary stone.",
+  ),
+  (
+    "00012",
+    "She is banished, 6 votes to 3",
+    "Only Berthe, Mahaut and Ysabeau would have kept her. "
+      + "Perrine walks with her as far as the boundary stone.",
+  ),
+  (
+    "00000",
+    "She is banished, 5 votes to 4",
+    "Jehanne, Mahaut, Guillot and Ysabeau would have kept her. "
+      + "One more hand, and Perrine wouldn’t be walking home alone.",
+  ),
+  (
+    "00060",
+    "She goes home, 5 votes to 4",
+    "It is carried by a single hand. Perrine hurries her away before anyone can think again.",
+  ),
+  (
+    "00010",
+    "She goes home, 6 votes to 3",
+    "Odo, Raoul and Anseau will grumble until harvest, "
+      + "but Mirabelle sleeps in her own straw tonight.",
+  ),
+  (
+    "00024",
+    "She goes home, 7 votes to 2",
+    "Odo and Raoul will grumble until harvest, but Mirabelle sleeps in her own straw tonight.",
+  ),
+  (
+    "00020",
+    "She goes home, 8 votes to 1",
+    "Odo will grumble until harvest, but Mirabelle sleeps in her own straw tonight.",
+  ),
+  (
+    "00310",
+    "She goes home, 9 votes to 0",
+    "Even the baker raises his hand. The whole village walks the two of them home.",
+  ),
+]
+
+test "each count of votes has its verdict and its ending, and only a sad one offers a rescue" {
+  set_time_limit(120s)
+  tab = open_window()
+  for votes, (number, verdict, ending) in endings {
+    tab.visit("/?trial={number}")
+    expect tab.texts(css("article h2")) == [verdict] and tab.texts(css(".ending")) == [ending]
+    expect tab.texts(css(".hands"))[4] == "{votes} for her"
+    expect tab.is_visible("What might have saved her?") == (votes < 5)
+    expect tab.is_visible(css("article.home")) == (votes >= 5)
+  }
+}
+
 // This is the trial that court/hearing.tests works out by hand.
 test "the story shows each act, whom it moved, and how the vote then stood" {
   tab = open_window("/?trial=92417")

@@ -39,6 +39,8 @@ pub type Shift = Int where -strongest <= it <= strongest
 pub data Heart { hunger: Strength, grudge: Strength, affection: Strength }
 
 pub fn Heart.strength(self, feeling: Feeling) -> Strength {
+  claim result == [@hunger, @grudge, @affection][Int(feeling)]
+
   match feeling {
     :hunger => @hunger
     :grudge => @grudge
@@ -117,11 +119,27 @@ pub fn Jury.feel(edit self, stir: Stir) {
   for seat, juror in Juror.all { @hearts[seat] = @hearts[seat].stirred(juror, stir) }
 }
 
-pub fn Jury.merciful(self) -> List<Juror> { Juror.all.filter(juror => @heart(juror).is_merciful()) }
+pub fn Jury.merciful(self) -> List<Juror> {
+  claim every juror: Juror { result.has(juror) == @heart(juror).is_merciful() }
+  claim result.size == @votes_for_mercy()
+
+  Juror.all.filter(juror => @heart(juror).is_merciful())
+}
+
+pub fn Jury.unmerciful(self) -> List<Juror> {
+  claim every juror: Juror { result.has(juror) == not @heart(juror).is_merciful() }
+  claim result.size == 9 - @votes_for_mercy()
+
+  Juror.all.filter(juror => not @heart(juror).is_merciful())
+}
 
 pub type Votes = Int where 0 <= it <= jury_size
 
-pub fn Jury.votes_for_mercy(self) -> Votes { @hearts.count(heart => heart.is_merciful()) }
+pub fn Jury.votes_for_mercy(self) -> Votes {
+  claim result == @hearts.count(heart => heart.affection > heart.hunger + heart.grudge)
+
+  @hearts.count(heart => heart.is_merciful())
+}
 
 pub fn Jury.acquits(self) -> Bool {
   claim result == (@hearts.count(heart => heart.affection > heart.hunger + heart.grudge) >= 5)

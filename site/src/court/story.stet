@@ -35,22 +35,48 @@ pub fn story_of(trial: Trial) -> List<Passage> {
 
 pub data Effect { feeling: Feeling, rose: Bool, jurors: List<Juror> }
 
+spec fn Passage.moves(self, juror: Juror, feeling: Feeling, rose: Bool) -> Bool {
+  (was, now) = (@before.heart(juror).strength(feeling), @after.heart(juror).strength(feeling))
+  if rose { now > was } else { now < was }
+}
+
 // These are read from the hearts and not from the event, since soup does nothing for a juror who
 // wasn't hungry.
 pub fn Passage.effects(self) -> List<Effect> {
-  var effects = List<Effect>()
-  for feeling in Feeling.all {
-    for rose in [true, false] {
-      jurors = Juror.all.filter(juror => {
-        change = @after.heart(juror).strength(feeling) - @before.heart(juror).strength(feeling)
-        if rose { change > 0 } else { change < 0 }
-      })
-
-      if not jurors.is_empty() { effects.push(Effect { feeling, rose, jurors }) }
+  // A line names somebody, and names just those whose feeling changed in the way that it says.
+  claim every effect in result { not effect.jurors.is_empty() }
+  claim every effect in result {
+    every juror: Juror {
+      effect.jurors.has(juror) == @moves(juror, effect.feeling, effect.rose)
     }
   }
 
-  effects
+  // No change of heart goes untold.
+  claim every juror: Juror {
+    every feeling: Feeling {
+      every rose: Bool {
+        if @moves(juror, feeling, rose) {
+          any effect in result { effect.feeling == feeling and effect.rose == rose }
+        }
+      }
+    }
+  }
+
+  Feeling.all
+    .flat_map(feeling => [@effect(feeling, true), @effect(feeling, false)])
+    .filter(effect => not effect.jurors.is_empty())
+}
+
+fn Passage.effect(self, feeling: Feeling, rose: Bool) -> Effect {
+  claim result.feeling == feeling and result.rose == rose
+  claim every juror: Juror { result.jurors.has(juror) == @moves(juror, feeling, rose) }
+
+  jurors = Juror.all.filter(juror => {
+    change = @after.heart(juror).strength(feeling) - @before.heart(juror).strength(feeling)
+    if rose { change > 0 } else { change < 0 }
+  })
+
+  Effect { feeling, rose, jurors }
 }
 
 pub fn name_jurors(jurors: [Juror]) -> Text {
@@ -66,6 +92,10 @@ fn list_names(jurors: [Juror]) -> Text {
 }
 
 pub fn verdict_of(jury: Jury) -> Text {
+  spec votes = jury.votes_for_mercy()
+  claim if votes >= 5 { result == "She goes home, {votes} votes to {9 - votes}" }
+  claim if votes < 5 { result == "She is banished, {9 - votes} votes to {votes}" }
+
   mercy = jury.votes_for_mercy()
   against = jury_size - mercy
   if jury.acquits() {
@@ -75,9 +105,42 @@ pub fn verdict_of(jury: Jury) -> Text {
   }
 }
 
+spec fn is_happy(ending: Str) -> Bool {
+  ending.ends_with("before anyone can think again.")
+    or ending.ends_with("in her own straw tonight.")
+    or ending.ends_with("the two of them home.")
+}
+
+spec fn is_sad(ending: Str) -> Bool {
+  ending.ends_with("the trough until autumn.")
+    or ending.ends_with("the boundary stone.")
+    or ending.ends_with("walking home alone.")
+}
+
 pub fn ending_of(jury: Jury) -> Text {
+  // A banishment never ends happily, and an acquittal never ends sadly.
+  claim if jury.acquits() { is_happy(result) } else { is_sad(result) }
+
+  // What it says of the hands is true.
+  spec votes = jury.votes_for_mercy()
+  claim if votes == 0 { result.starts_with("Not one hand") }
+  claim if 1 <= votes <= 3 {
+    result.starts_with("Only {list_names(jury.merciful())} would have")
+  }
+
+  claim if votes == 4 {
+    result.starts_with("{list_names(jury.merciful())} would have kept her. One more hand")
+  }
+
+  claim if votes == 5 { result.starts_with("It is carried by a single hand") }
+  claim if 6 <= votes <= 8 {
+    result.starts_with("{list_names(jury.unmerciful())} will grumble")
+  }
+
+  claim if votes == 9 { result.starts_with("Even the baker") }
+
   friends = list_names(jury.merciful())
-  foes = list_names(Juror.all.filter(juror => not jury.heart(juror).is_merciful()))
+  foes = list_names(jury.unmerciful())
   match jury.votes_for_mercy() {
     0 => "Not one hand is raised for her. Perrine goes on filling the trough until autumn."
     1..=3 =>

@@ -30,3 +30,40 @@ test "the ending names those who voted the other way" {
   expect verdict_of(Jury.at_dawn()) == "She is banished, 8 votes to 1"
   expect ending_of(Jury.at_dawn()).starts_with("Only Ysabeau would have kept her.")
 }
+
+// The bits of a number below 512 choose one of the groups that the nine can form.
+fn group_numbered(bits: Int) -> List<Juror> {
+  Juror.all.filter(juror => ((bits >> Int(juror)) & 1) == 1)
+}
+
+fn all_but(group: [Juror]) -> List<Juror> { Juror.all.filter(juror => not group.has(juror)) }
+
+fn named_in(words: Str) -> List<Juror> { Juror.all.filter(juror => words.contains(juror.label)) }
+
+fn jury_with(friends: [Juror]) -> Jury {
+  var jury = Jury.at_dawn()
+  jury.feel(:affection(:everyone, -12))
+  for friend in friends { jury.feel(:affection(:only(friend), 12)) }
+  jury
+}
+
+test "any group of jurors can be read back from its name" {
+  for bits in 0..512 {
+    group = group_numbered(bits)
+    words = name_jurors(group)
+    expect group
+      == (if words.starts_with("all ") { all_but(named_in(words)) } else { named_in(words) })
+    expect words.starts_with("all but ") == (6 <= group.size <= 8)
+  }
+}
+
+test "however the nine vote, the ending names her few friends or her few foes, and nobody else" {
+  for bits in 0..512 {
+    friends = group_numbered(bits)
+    expect named_in(ending_of(jury_with(friends))) == match friends.size {
+      0..=4 => friends
+      5 => []
+      else => all_but(friends)
+    }
+  }
+}
