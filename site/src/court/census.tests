@@ -6,6 +6,14 @@ test "the window is mostly blue" {
   expect every_trial.tallies.count(votes => votes >= 5) == 13_137
 }
 
+// This only changes when an event's effects do, or the trials in which it happens. Rewording a
+// sentence should leave it alone.
+test "a link that was sent to a friend still leads to the same vote" {
+  var fingerprint = 0
+  for votes in every_trial.tallies { fingerprint = (fingerprint * 31 + votes) % 1_000_000_007 }
+  expect fingerprint == 355_740_291
+}
+
 test "a bolting pig is saved by fog" {
   trial = Trial { weather: :sun, judge: :elder, witness: :priest, advocate: :friar, antic: :bolts }
   expect not every_trial.goes_home(trial)

@@ -24,6 +24,13 @@ pub fn antic(trial: Trial, mood: Feeling) -> Event {
         """,
       stirs: [:grudge(:devout, 2)],
     }
+    :kneels if trial.witness is :priest and trial.judge is :bishop => Event {
+      telling: """
+        Mirabelle kneels. It is to reach an acorn, but the devout whisper that no devil could do
+        that.
+        """,
+      stirs: [:affection(:devout, 3)],
+    }
     :kneels if trial.weather is :rainbow or trial.witness is :priest | :pilgrim => Event {
       telling: """
         Mirabelle kneels. It is to reach an acorn, but heaven is on everyone’s mind, and someone
@@ -37,6 +44,13 @@ pub fn antic(trial: Trial, mood: Feeling) -> Event {
         acorn.
         """,
       stirs: [:affection(:devout, 1)],
+    }
+    :sneezes if trial.witness is :mill_boy and trial.judge is :bailiff | :inquisitor => Event {
+      telling: """
+        Mirabelle sneezes a white cloud over the mill boy. The sexton tastes it. Chalk, just as
+        the boy said!
+        """,
+      stirs: [:grudge(:everyone, -2), :grudge(:only(:thibaut), 4)],
     }
     :sneezes if trial.witness is :mill_boy => Event {
       telling: """
@@ -179,6 +193,13 @@ pub fn antic(trial: Trial, mood: Feeling) -> Event {
             """,
           stirs: [:affection(:everyone, 3)],
         }
+    :rolls if trial.judge is :boy_count and trial.weather is :thunder => Event {
+      telling: """
+        Mirabelle rolls over, and the Boy Count comes out of hiding to scratch her belly. A
+        queue forms.
+        """,
+      stirs: [:affection(:everyone, 2)],
+    }
     :rolls if trial.judge is :boy_count => Event {
       telling: """
         Mirabelle rolls over, and the Boy Count climbs down to scratch her belly. A queue forms.

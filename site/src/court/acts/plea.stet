@@ -4,6 +4,10 @@ import ../event { Event }
 import ../jury { Feeling }
 import ../trial { Trial }
 
+fn speaks_only_of_the_forest(trial: Trial) -> Bool {
+  trial.witness is :forester and (trial.judge is :seigneur or trial.weather is :frost | :snow)
+}
+
 pub fn plea(trial: Trial, mood: Feeling) -> Event {
   match trial.advocate {
     :perrine if trial.witness is :brother => Event {
@@ -86,6 +90,13 @@ pub fn plea(trial: Trial, mood: Feeling) -> Event {
         """,
       stirs: [:hunger(:merry, 2)],
     }
+    :merchant if trial.witness is :bakers_wife and trial.weather is :rain => Event {
+      telling: """
+        The merchant offers to buy the loaves, spoiled or not, and counts out their price in
+        silver.
+        """,
+      stirs: [:grudge(:traders, -4)],
+    }
     :merchant if trial.witness is :tax_collector | :bakers_wife => Event {
       telling: """
         The merchant has the witness name the exact loss, and counts it out on the bench in
@@ -152,6 +163,13 @@ pub fn plea(trial: Trial, mood: Feeling) -> Event {
         pass.
         """,
       stirs: [:hunger(:everyone, 3)],
+    }
+    :lawyer if speaks_only_of_the_forest(trial) => Event {
+      telling: """
+        The Paris lawyer points out that the only witness has said nothing at all about any
+        bread.
+        """,
+      stirs: [:grudge(:everyone, -2)],
     }
     :lawyer if trial.witness is :watchman | :forester => Event {
       telling: """

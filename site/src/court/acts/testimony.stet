@@ -74,6 +74,13 @@ pub fn testimony(witness: Witness, judge: Judge, weather: Weather) -> Event {
         """,
       stirs: [:hunger(:poor, 1)],
     }
+    (:beggar, :bishop, :frost | :snow) => Event {
+      telling: """
+        The beggar says that he lived through last night’s cold because this glutton moved over
+        in the straw.
+        """,
+      stirs: [:affection(:everyone, 1), :affection(:poor, 2)],
+    }
     (:beggar, _, :frost | :snow) => Event {
       telling: """
         The beggar says that he is alive this cold morning because the sow moved over in the

@@ -1,0 +1,103 @@
+// Reads each sentence of every story against the sentences before it.
+import ./jury { Feeling, Juror, Jury }
+import ./story { story_of }
+import ./trial { Trial, trial_count }
+
+// What a phrase asks of the story so far.
+type Demand = after(Text) | never_after(Text)
+
+// Add a row for any new sentence that leans on another, reveals something, or moves someone.
+const demands: List<(Text, Demand)> = [
+  ("Chalk, from the miller’s flour!", :never_after("chalk")),
+  ("just as the boy said", :after("one part chalk")),
+  ("over the mill boy", :after("mill boy")),
+  ("this cold morning", :never_after("past dinner")),
+  ("this glutton", :after("preaches on gluttony")),
+  ("Boy Count climbs down", :never_after("behind the accused")),
+  ("comes out of hiding", :after("hides from the thunder")),
+  ("name the exact loss", :never_after("would have spoiled anyway")),
+  ("spoiled or not", :after("would have spoiled anyway")),
+  ("it wasn’t some other pig", :never_after("very happy in the forest")),
+  ("it wasn’t some other pig", :never_after("wolves")),
+  ("nothing at all about any bread", :never_after("tracks from the bakehouse")),
+  ("nothing at all about any bread", :after("The forester")),
+  ("asks the witness", :never_after("thrown out")),
+  ("has the witness", :never_after("thrown out")),
+  ("heaven is on everyone’s mind", :never_after("Devil")),
+  ("no devil could do that", :after("instrument of the Devil")),
+  ("her brother’s hand", :after("little brother")),
+  ("the minstrel’s tune", :after("minstrel")),
+  ("the thunder answers", :after("Thunder walks")),
+  ("ground is as hard as iron", :never_after("Rain falls")),
+  ("hears the jury’s stomachs", :never_after("hot soup")),
+  ("hears the jury’s stomachs", :never_after("off its food")),
+]
+
+fn Demand.is_met_by(self, so_far: Str) -> Bool {
+  match self {
+    :after(phrase) => so_far.contains(phrase)
+    :never_after(phrase) => not so_far.contains(phrase)
+  }
+}
+
+test "no sentence contradicts an earlier one, tells old news, or leans on what wasn't said" {
+  set_time_limit(180s)
+  var used = Set<Text>(), first_broken_in = Map<Text, Int>()
+  for number in 0..trial_count {
+    var so_far = ""
+    for passage in story_of(Trial.numbered(number)) {
+      words = passage.event.telling.replace("\n", " ")
+      for (phrase, demand) in demands {
+        if not words.contains(phrase) { continue }
+        used.add(phrase)
+        if not demand.is_met_by(so_far) { _ = first_broken_in.get_or_insert(phrase, number) }
+      }
+
+      so_far.add(words)
+    }
+
+    for (_, demand) in demands {
+      if demand is :never_after(phrase) and not used.has(phrase) and so_far.contains(phrase) {
+        used.add(phrase)
+      }
+    }
+  }
+
+  expect first_broken_in == Map()
+
+  // A row whose words have been rewritten would otherwise go on passing, and check nothing.
+  for (phrase, demand) in demands {
+    expect used.has(phrase)
+    if demand is :never_after(earlier) { expect used.has(earlier) }
+  }
+}
+
+const moods: List<(Text, Feeling)> = [
+  ("hard faces", :grudge),
+  ("scowling jurors", :grudge),
+  ("an angry room", :grudge),
+  ("the jury’s stomachs", :hunger),
+  ("hungry jury", :hunger),
+  ("ready to laugh", :affection),
+]
+
+fn total(jury: Jury, feeling: Feeling) -> Int {
+  Juror.all.sum(juror => jury.heart(juror).strength(feeling))
+}
+
+test "a room is only said to be in the mood that the earlier sentences left it in" {
+  set_time_limit(180s)
+  var used = Set<Text>()
+  for number in 0..trial_count {
+    for passage in story_of(Trial.numbered(number)) {
+      words = passage.event.telling.replace("\n", " ")
+      for (phrase, mood) in moods {
+        if not words.contains(phrase) { continue }
+        used.add(phrase)
+        expect Feeling.all.all(other => total(passage.before, other) <= total(passage.before, mood))
+      }
+    }
+  }
+
+  expect used.size == moods.size
+}
