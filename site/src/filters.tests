@@ -1,4 +1,6 @@
 import test_tabs { BrowserTab, css, role }
+import ./court/hearing { hold }
+import ./court/trial { Trial }
 import ./helpers { glow_at, open_window, pixel_over, settle, pinch }
 
 with test_tabs
@@ -23,6 +25,57 @@ test "the count and the shares follow the filter" {
   expect tab.texts(css(".share")).join(" ") == "1% 33% 15% 61% 61% 8% 16% 38% 48% 29%"
   tab.click("Light it all")
   expect tab.texts(css(".count")) == ["She goes home in 13,137 of 100,000 trials"]
+}
+
+// The bars for "rain or hail, and asleep", found by holding the trials one by one.
+fn shares_in_a_wet_nap(factor: Factor) -> List<F64> {
+  var held = [0.0; 10], won = [0.0; 10]
+  for number in 0..100_000 {
+    trial = Trial.numbered(number)
+    if factor != :weather and trial.weather is not :rain | :hail { continue }
+    if factor != :antic and trial.antic is not :sleeps { continue }
+    held[trial.choice(factor)] += 1.0
+    if hold(trial).acquits() { won[trial.choice(factor)] += 1.0 }
+  }
+
+  List.filled_by(10, choice => won[choice] / held[choice])
+}
+
+test "each bar is as long as its share, given the other factors' picks" {
+  set_time_limit(120s)
+  tab = open_window()
+  tab.click("A wet nap")
+  pick(tab, :weather, "Hail")
+  for factor in Factor.all {
+    tab.click(role(:tab, factor.label))
+    settle()
+    for choice, share in shares_in_a_wet_nap(factor) {
+      row = ".choice:nth-of-type({choice + 1})"
+      expect tab.texts(css("{row} .name")) == [factor.label_of(choice)]
+      (track, gold) = (css("{row} .bar"), css("{row} .bar span"))
+      length = if tab.is_visible(gold) { tab.bounding_box(gold).width } else { 0.0 }
+      expect tab.bounding_box(track).width > 50.0
+      expect length.is_near(share * tab.bounding_box(track).width, 0.05)
+    }
+
+    picked: List<Text> = match factor {
+      :weather => ["Rain", "Hail"]
+      :antic => ["She falls asleep"]
+      else => []
+    }
+
+    expect tab.texts(css(".choice[aria-pressed=true] .name")) == picked
+  }
+}
+
+test "five picks leave one trial, which is the one that's heard" {
+  set_time_limit(120s)
+  tab = open_window()
+  for factor in Factor.all { pick(tab, factor, Trial.numbered(92_417).label(factor)) }
+  expect tab.texts(css(".count")) == ["She goes home in 1 of 1 trial"]
+  tab.click("Hear a trial")
+  settle()
+  expect tab.texts(css(".serial")) == ["Trial 92417"]
 }
 
 test "a filter dims the other glass, and leaves its own alight" {
