@@ -36,6 +36,42 @@ test "a sad ending offers each single change that saves her, and glides there an
   expect tab.is_visible(ask) and tab.count(css(".changed")) == 0
 }
 
+test "a trial with just one rescue says so, and leads to it" {
+  set_time_limit(120s)
+  tab = open_window("/?trial=00001")
+  tab.click(ask)
+  expect tab.texts(css(".answer")) == ["Just one change would have sent her home."]
+  expect tab.texts(css(".acts > li")) == [
+    "Sunshine If instead… Fog",
+    "The Abbess No other judge would have saved her.",
+    "The little brother No other witness would have saved her.",
+    "The grandmother No other advocate would have saved her.",
+    "She bolts Nothing else that she could do would have saved her.",
+  ]
+
+  tab.click(css(".rescue"))
+  settle()
+  expect tab.texts(css(".serial")) == ["Trial 00021"] and sky_of(tab) == :gold
+  expect tab.texts(css(".changed del")) == ["Sunshine"]
+}
+
+test "a mercy that's three changes away shows all three, and leads back" {
+  set_time_limit(120s)
+  tab = open_window("/?trial=11268")
+  tab.click(ask)
+  expect tab.texts(css(".answer")) == ["No single change would have saved her."]
+  expect tab.texts(css(".rescue")) == ["Go to the nearest mercy, 3 changes away"]
+  tab.click(css(".rescue"))
+  settle()
+  expect tab.texts(css(".serial")) == ["Trial 00260"]
+  expect tab.has_text(css("article h2"), "She goes home")
+  expect tab.texts(css(".changed h3")) == ["The Abbess", "The little brother", "Perrine herself"]
+  expect tab.texts(css(".changed del")) == ["The Bailiff", "The baker’s wife", "The knight"]
+  tab.click("Back to the sad ending")
+  settle()
+  expect tab.texts(css(".serial")) == ["Trial 11268"]
+}
+
 test "the window admits it when no single change would have helped" {
   set_time_limit(120s)
   tab = open_window("/?trial=63568")

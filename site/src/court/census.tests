@@ -33,3 +33,24 @@ test "some trials are beyond any single change" {
   nearest = every_trial.nearest_mercy(trial) else panic("some trials end well")
   expect hold(nearest).acquits() and trial.distance_to(nearest) > 1
 }
+
+// The claims would let a rescue be listed twice, and the page says how many there are.
+test "each trial has as many rescues as there are winning changes to one digit" {
+  set_time_limit(120s)
+  var hopeless = 0
+  for number in 0..trial_count {
+    if every_trial.tallies[number] >= 5 { continue }
+    var winning = 0
+    for place in [1, 10, 100, 1000, 10_000] {
+      for digit in 0..10 {
+        changed = number + (digit - number / place % 10) * place
+        if every_trial.tallies[changed] >= 5 { winning += 1 }
+      }
+    }
+
+    expect every_trial.rescues(Trial.numbered(number)).size == winning
+    if winning == 0 { hopeless += 1 }
+  }
+
+  expect hopeless == 21_473
+}
