@@ -28,7 +28,31 @@ pub type Layer =
   | border
   | emblem
 
+spec fn Layer.is_true_of(self, trial: Trial) -> Bool {
+  match self {
+    :sky(goes_home) | :girl(goes_home) => goes_home == hold(trial).acquits()
+    :weather(weather) => weather == trial.weather
+    :judge(judge) => judge == trial.judge
+    :jury(merciful) => every juror: Juror {
+      merciful.has(juror) == hold(trial).heart(juror).is_merciful()
+    }
+    :witness(witness) => witness == trial.witness
+    :advocate(advocate) => advocate == trial.advocate
+    :sow(antic) => antic == trial.antic
+    :border => true
+    :emblem => false
+  }
+}
+
 pub fn scene_of(trial: Trial) -> List<Layer> {
+  // Nothing in a scene belongs to another trial, and nothing of its own is missing.
+  spec goes_home = hold(trial).acquits()
+  claim every layer in result { layer.is_true_of(trial) }
+  claim result.has(:weather(trial.weather)) and result.has(:sow(trial.antic))
+  claim result.has(:judge(trial.judge)) and result.has(:jury(hold(trial).merciful()))
+  claim result.has(:witness(trial.witness)) and result.has(:advocate(trial.advocate))
+  claim result.has(:sky(goes_home)) and result.has(:girl(goes_home))
+
   jury = hold(trial)
   [
     :sky(jury.acquits()),

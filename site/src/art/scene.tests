@@ -21,3 +21,26 @@ test "changing any one thing about a trial changes its picture" {
     + Antic.all.map(sow)
   for picture in pictures { expect pictures.count(other => other == picture) == 1 }
 }
+
+// Placing a figure changes where its pieces go, and leaves their shapes and colors alone.
+fn pieces_of(picture: Picture) -> Text {
+  picture.map(piece => "{piece.color} {piece.path};").join("")
+}
+
+fn Layer.shows(self, figure: Picture) -> Bool { pieces_of(@picture()) == pieces_of(figure) }
+
+test "each layer draws its own figure" {
+  for weather in Weather.all { expect Layer.weather(weather).shows(landscape(weather)) }
+  for witness in Witness.all { expect Layer.witness(witness).shows(witness_figure(witness)) }
+  for advocate in Advocate.all {
+    expect Layer.advocate(advocate).shows(advocate_figure(advocate))
+  }
+
+  for antic in Antic.all { expect Layer.sow(antic).shows(sow(antic)) }
+
+  // A judge's layer has the throne and the bench too.
+  for judge in Judge.all {
+    drawn = pieces_of(Layer.judge(judge).picture())
+    expect Judge.all.filter(other => drawn.contains(pieces_of(judge_figure(other)))) == [judge]
+  }
+}
