@@ -11,11 +11,6 @@ import ./visit
 pub view StoryPanel(trial: Trial) {
   var is_asking = false
   live jury = hold(trial)
-  live sad_twin: Trial? = if visit.last_rescue is some(rescue) and rescue.to == trial {
-    rescue.from
-  } else {
-    none
-  }
 
   <article class="light" class.home={@jury.acquits()} aria-label="The story of this trial">
     <header>
@@ -28,7 +23,7 @@ pub view StoryPanel(trial: Trial) {
           if @is_asking { "Read the story again" } else { "What might have saved her?" }
         </button>
       }
-      if @sad_twin is some(sad_twin) {
+      if visit.way_back is some(sad_twin) {
         <button class="quiet" on.click={visit.open(sad_twin)}>"Back to the sad ending"</button>
       }
       <JuryButton class="quiet" label="Their hearts" title="The jury at the vote" jury={@jury}/>
@@ -49,7 +44,7 @@ pub view StoryPanel(trial: Trial) {
           <Act
             passage={passage}
             title={trial.label(passage.act)}
-            was={(@sad_twin else trial).label(passage.act)}
+            was={(visit.way_back else trial).label(passage.act)}
           />
         }
       </ol>

@@ -2,6 +2,7 @@
 import extra/gestures { Motion }
 import ./address { link_to, linked_trial }
 import ./court/filter { Filter, Pick }
+import ./court/trail { Trail }
 import ./court/trial { Trial }
 import ./rose/camera { Camera, Frame }
 import ./rose/flight { Flight }
@@ -23,10 +24,15 @@ pub var filter = Filter {}
 // The trial whose story is open.
 pub var told: Trial? = linked_trial()
 
-// The latest glide from a sad ending to a happy one, so that its story can say what changed.
-pub data Rescue { from: Trial, to: Trial }
+var trail = Trail()
 
-pub var last_rescue: Rescue? = none
+// The sad ending that the reader has come from, if the open story is its rescue.
+pub live way_back = @trail.way_back
+
+fn tell(subject: Trial?) {
+  @told = subject
+  if subject is some(trial) { @trail.reach(trial) }
+}
 
 task follow_in_address {
   restart on @told
@@ -60,7 +66,7 @@ pub fn steer(motion: Motion) {
   pointer = Point(motion.x, motion.y)
   grabbed = Point(motion.x - motion.dx, motion.y - motion.dy)
   @camera = @camera.dragged(grabbed, pointer, motion.scale, @frame)
-  @told = subject_after(motion)
+  tell(subject_after(motion))
 }
 
 // Zooming in chooses the shard that's pointed at, and backing away keeps the story that's open.
@@ -83,10 +89,7 @@ pub fn settle() {
   )
 }
 
-pub fn open(trial: Trial) {
-  if @told != trial { @last_rescue = none }
-  glide(close_up(room_of(trial), @frame), trial)
-}
+pub fn open(trial: Trial) { glide(close_up(room_of(trial), @frame), trial) }
 
 // No filter is ever empty, since every combination has been tried.
 pub fn open_at_random() {
@@ -95,8 +98,9 @@ pub fn open_at_random() {
 }
 
 pub fn rescue(from: Trial, to: Trial) {
+  @trail.reach(from)
+  @trail.hope_for(to)
   open(to)
-  @last_rescue = Rescue { from, to }
 }
 
 // A tap that just misses the lit glass, or lands on the stone, opens what it was aimed at.
@@ -131,7 +135,7 @@ action glide(destination: Camera, subject: Trial?, pause: Duration = 0s) {
   await sleep(pause)
   if not Window.matches_media("(prefers-reduced-motion: reduce)") { await fly_to(destination) }
   @camera = destination
-  @told = subject
+  tell(subject)
   if @frame != planned_for { reframe() }
 
   // On a narrow screen, the page may have been scrolled past the place where a story begins.
