@@ -1,5 +1,7 @@
 import test_tabs { BrowserTab, css, wait }
 import ./helpers { open_window }
+import ./rose/geometry { Circle }
+import ./rose/reading { close_up }
 
 with test_tabs
 

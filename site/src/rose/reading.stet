@@ -13,6 +13,11 @@ pub fn close_up(scene: Circle, frame: Frame) -> Camera {
   Camera.placing(scene.center, reading_spot(frame), zoom, frame)
 }
 
+// Whether the square about a scene reaches onto the canvas, even if a story covers it there.
+pub fn is_in_sight(scene: Circle, camera: Camera, frame: Frame) -> Bool {
+  camera.in_view(frame).grown(scene.radius).contains(scene.center)
+}
+
 // Whether the scene is clear of the story and the canvas's edges. For a large one, its middle is
 // enough, so that someone can look at a detail in peace.
 pub fn is_in_the_clear(scene: Circle, camera: Camera, frame: Frame) -> Bool {

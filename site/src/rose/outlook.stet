@@ -1,0 +1,201 @@
+// Where the reader is looking and whose story is open. They're one value, so they can't drift
+// apart.
+import ../court/hearing { hold }
+import ../court/trail { Trail }
+import ../court/trial { Trial }
+import ./camera { Camera, Frame }
+import ./geometry { Circle, Point }
+import ./glazing { Glazing }
+import ./reading { close_up, is_in_sight, is_in_the_clear, reading_spot, story_zoom }
+
+// A trial, with the place where its own scene is drawn.
+pub type Subject { pub readonly trial: Trial, pub readonly room: Circle }
+
+pub fn Subject.new(trial: Trial, glazing: Glazing) -> Subject {
+  claim result.trial == trial and identical(result.room, glazing.shard_of(trial).room)
+
+  Subject { trial, room: glazing.shard_of(trial).room }
+}
+
+// Where a glide is going. It isn't a camera, since the frame may change on the way.
+pub type Goal =
+  | whole_window
+  | glass(Point, zoom: F64)
+  | close_up(Subject)
+  | scene(Subject, zoom: F64)
+
+fn Goal.subject(self) -> Subject? {
+  match self {
+    :close_up(subject) | :scene(subject, _) => subject
+    :whole_window | :glass(_, _) => none
+  }
+}
+
+pub fn Goal.camera(self, frame: Frame) -> Camera {
+  match self {
+    :whole_window => Camera {}
+    :glass(point, zoom) => Camera.placing(point, frame.middle(), zoom, frame)
+    :close_up(subject) => close_up(subject.room, frame)
+    :scene(subject, zoom) => Camera.placing(subject.room.center, reading_spot(frame), zoom, frame)
+  }
+}
+
+// A gesture that ends with the scene in the clear is `settled`, and needs no glide.
+pub type Phase = gliding(Goal) | arrived(Goal) | steered | settled
+
+pub type Outlook {
+  pub readonly frame: Frame,
+  pub readonly camera: Camera,
+  pub readonly phase: Phase,
+  subject: Subject?,
+  trail: Trail,
+}
+  // No story is ever open while its scene is off the canvas, or during a glide to somewhere else.
+  claim if @subject is some(subject) {
+    match @phase {
+      :arrived(goal) => identical(goal.subject(), @subject)
+      :gliding(goal) =>
+        goal.subject()?.trial == subject.trial and is_in_sight(subject.room, @camera, @frame)
+      :steered => is_in_sight(subject.room, @camera, @frame)
+      :settled => is_in_the_clear(subject.room, @camera, @frame)
+    }
+  }
+  // A glide ends with its goal framed for the canvas as it is now.
+  claim if @phase is :arrived(goal) { identical(@camera, goal.camera(@frame)) }
+  // No story opens without the trail knowing, so the trail's way back is the open story's.
+  claim if @subject is some(subject) { @trail.latest == subject.trial }
+
+pub fn Outlook.new(goal: Goal, frame: Frame) -> Outlook {
+  claim result.told() == goal.subject()?.trial
+
+  var outlook = Outlook {
+    frame,
+    camera: Camera {},
+    phase: :gliding(goal),
+    subject: none,
+    trail: Trail(),
+  }
+
+  outlook.arrive()
+  outlook
+}
+
+// The trial whose story is open.
+pub fn Outlook.told(self) -> Trial? { @subject?.trial }
+
+// The sad ending that the reader has come from, if the open story is its rescue.
+pub fn Outlook.way_back(self) -> Trial? {
+  claim if result is some(sad) {
+    @told() is some(happy) and hold(happy).acquits() and not hold(sad).acquits()
+  }
+
+  claim @told() is none or result == @trail.way_back
+
+  if @subject is none { none } else { @trail.way_back }
+}
+
+// Reaching the rescue that was chosen gives it a way back, which only another story takes away.
+spec fn Outlook.follows_on_from(self, before: Trail) -> Bool {
+  if @told() is none or @told() == before.latest { return identical(@trail, before) }
+  @way_back() == if @told() == before.hoped_for { before.latest } else { none }
+}
+
+fn if_in_sight(subject: Subject?, camera: Camera, frame: Frame) -> Subject? {
+  if is_in_sight((try subject).room, camera, frame) { subject } else { none }
+}
+
+// An open story's scene is framed afresh. A glide to any other carries on.
+pub fn Outlook.resize(edit self, frame: Frame) {
+  claim identical(@frame, frame) and @told() == old @told() and identical(@trail, old @trail)
+  claim @told() is not none or identical(@phase, old @phase)
+
+  @frame = frame
+  if @subject is some(subject) { @phase = :arrived(:close_up(subject)) }
+  if @phase is :arrived(goal) { @camera = goal.camera(frame) }
+}
+
+pub fn Outlook.set_off(edit self, goal: Goal) {
+  claim identical(@phase, :gliding(goal)) and identical(@trail, old @trail)
+
+  is_staying = @told() == goal.subject()?.trial
+  @subject = if is_staying { if_in_sight(@subject, @camera, @frame) } else { none }
+  @phase = :gliding(goal)
+}
+
+pub fn Outlook.hope_for(edit self, rescue: Trial) {
+  claim if @told() is some(sad) and not hold(sad).acquits() and hold(rescue).acquits() {
+    @trail.hoped_for == rescue
+  }
+
+  claim identical(self, Outlook { ..old self, trail: @trail })
+
+  @trail.hope_for(rescue)
+}
+
+// This is one frame of a glide. It does nothing once something else has taken over.
+pub fn Outlook.fly_through(edit self, camera: Camera) {
+  claim identical(@phase, old @phase) and identical(@trail, old @trail)
+  claim @phase is :gliding(_) or identical(self, old self)
+
+  if @phase is not :gliding(_) { return }
+  @camera = camera
+  @subject = if_in_sight(@subject, camera, @frame)
+}
+
+// The goal's story opens on arrival, so that no story is ever under another trial's scene.
+pub fn Outlook.arrive(edit self) {
+  claim if old @phase is :gliding(goal) {
+    identical(@phase, :arrived(goal)) and @told() == goal.subject()?.trial
+  } else {
+    identical(self, old self)
+  }
+
+  claim @follows_on_from(old @trail)
+
+  :gliding(goal) = copy @phase else return
+  @phase = :arrived(goal)
+  @camera = goal.camera(@frame)
+  @subject = goal.subject()
+  if @subject is some(subject) { @trail.reach(subject.trial) }
+}
+
+pub fn Outlook.trial_under(self, pixel: Point, glazing: Glazing) -> Trial? {
+  glazing.trial_at(@camera.point_under(pixel, @frame))
+}
+
+// Moves the glass at one pixel to another, and magnifies it there. Zooming in chooses the shard
+// that's pointed at, and backing away keeps the story that's open.
+pub fn Outlook.steer(edit self, from: Point, to: Point, growth: F64, glazing: Glazing) {
+  claim @phase is :steered and @follows_on_from(old @trail)
+  claim @told() is none
+    or (growth < 1.0 and @told() == old @told())
+    or @told() == @trial_under(if growth > 1.0 { to } else { reading_spot(@frame) }, glazing)
+
+  camera = @camera.dragged(from, to, growth, @frame)
+  kept = if growth < 1.0 { if_in_sight(@subject, camera, @frame) } else { none }
+  aim = camera.point_under(if growth > 1.0 { to } else { reading_spot(@frame) }, @frame)
+  @subject = if camera.zoom < story_zoom {
+    none
+  } else if kept is not none {
+    kept
+  } else {
+    if_in_sight(glazing.trial_at(aim).map(trial => Subject(trial, glazing)), camera, @frame)
+  }
+
+  @camera = camera
+  @phase = :steered
+  if @subject is some(subject) { @trail.reach(subject.trial) }
+}
+
+// Ends a gesture. If the scene is left under its own story, a glide sets off to bring it out.
+pub fn Outlook.settle(edit self) {
+  claim @phase is not :steered and @told() == old @told() and identical(@trail, old @trail)
+  claim old @phase is :steered or identical(self, old self)
+
+  if @phase is not :steered { return }
+  @phase = if @subject is some(subject) and not is_in_the_clear(subject.room, @camera, @frame) {
+    :gliding(:scene(subject, @camera.zoom))
+  } else {
+    :settled
+  }
+}

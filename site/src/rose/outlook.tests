@@ -1,0 +1,106 @@
+import ../court/trial { trial_count }
+import ./flight { Flight }
+import ./geometry { Bounds }
+
+table Screen | frame: Frame {
+  desk       | Frame { width: 928.0, height: 800.0, story_height: 330.0 }
+  wide       | Frame { width: 3000.0, height: 500.0, story_height: 250.0 }
+  tall       | Frame { width: 608.0, height: 2400.0, story_height: 330.0 }
+  phone      | Frame { width: 360.0, height: 360.0 }
+}
+
+// The claims say that a glide ends at its goal's camera. This is what that camera shows.
+test "every trial's scene can be framed just above its story, on any screen" {
+  set_time_limit(120s)
+  rose = Glazing()
+  for number in 0..trial_count {
+    subject = Subject(Trial.numbered(number), rose)
+    for screen in Screen.all {
+      frame = screen.frame
+      above = Point(frame.width / 2.0, (frame.height - frame.story_height) / 2.0)
+      for goal in [Goal.close_up(subject), :scene(subject, story_zoom), :scene(subject, 5000.0)] {
+        lens = goal.camera(frame)
+        expect lens.zoom >= 100.0
+        expect lens.pixel_of(subject.room.center, frame).distance_to(above) < 1e-6
+      }
+    }
+  }
+}
+
+test "backing away keeps a story only while its scene is on the canvas" {
+  (rose, trial) = (Glazing(), Trial.numbered(92_455))
+  var outlook = Outlook(:close_up(Subject(trial, rose)), Screen.desk.frame)
+  outlook.steer(Point(900.0, 235.0), Point(500.0, 235.0), 0.95, rose)
+  expect outlook.told() == trial
+  outlook.steer(Point(900.0, 235.0), Point(500.0, 235.0), 0.95, rose)
+  expect outlook.told() is some(other) and other != trial
+  expect outlook.told() == outlook.trial_under(Point(464.0, 235.0), rose)
+}
+
+table Growth | amount: F64 {
+  halved     | 0.5
+  shrunk     | 0.95
+  unchanged  | 1.0
+  doubled    | 2.0
+}
+
+type Step =
+  | resize(Screen)
+  | steer(u8, u8, i8, i8, Growth)
+  | let_go
+  | fly(u8)
+  | land
+  | choose_rescue
+  | go_back
+  | open_other
+  | show_all
+
+const banished = Trial.numbered(93_002)
+const saved = Trial.numbered(93_022)
+
+fn Outlook.take_step(edit self, step: Step, rose: Glazing) {
+  match step {
+    :resize(screen) => @resize(screen.frame)
+    :steer(x, y, dx, dy, growth) => {
+      to = Point(@frame.width * F64(x) / 255.0, @frame.height * F64(y) / 255.0)
+      @steer(Point(to.x - 6.0 * F64(dx), to.y - 6.0 * F64(dy)), to, growth.amount, rose)
+    }
+    :let_go => @settle()
+    :fly(progress) => if @phase is :gliding(goal) {
+      @fly_through(Flight(@camera, goal.camera(@frame)).camera_at(F64(progress) / 255.0))
+    }
+    :land => @arrive()
+    :choose_rescue => if @told() == banished {
+      @hope_for(saved)
+      @set_off(:close_up(Subject(saved, rose)))
+    }
+    :go_back => if @way_back() is some(sad) { @set_off(:close_up(Subject(sad, rose))) }
+    :open_other => @set_off(:close_up(Subject(Trial.numbered(93_012), rose)))
+    :show_all => @set_off(:whole_window)
+  }
+}
+
+const window = Glazing()
+
+test "whatever interrupts a rescue, each story has its own scene and a true way back" (
+  steps: List<Step>,
+) {
+  var outlook = Outlook(:close_up(Subject(banished, window)), Screen.desk.frame)
+  var stories: List<Trial> = [banished], chosen_after = 0
+  for step in [Step.choose_rescue] + steps + [Step.let_go, :land] {
+    if step is :choose_rescue and outlook.told() == banished { chosen_after = stories.size }
+    outlook.take_step(step, window)
+    trial = outlook.told() else continue
+    if stories.last() != trial { stories.push(trial) }
+    is_rescued = trial == saved and stories.size == chosen_after + 1
+    expect outlook.way_back() == if is_rescued { some(banished) } else { none }
+
+    (room, frame) = (window.shard_of(trial).room, outlook.frame)
+    canvas = Bounds { left: 0.0, top: 0.0, right: frame.width, bottom: frame.height }
+    middle = outlook.camera.pixel_of(room.center, frame)
+    expect canvas.grown(room.radius * outlook.camera.scale(frame)).contains(middle)
+    if outlook.phase is :arrived(_) | :settled {
+      expect Bounds { ..canvas, bottom: frame.height - frame.story_height }.contains(middle)
+    }
+  }
+}
