@@ -55,6 +55,9 @@ fn steer_by_key(event: KeyEvent) {
   motion = gestures.key(event, visit.frame.width, visit.frame.clear_height()) else return
   event.prevent_default()
   visit.steer(motion)
+
+  // After an arrow, sliding the scene back would stop slow presses from ever leaving it.
+  if motion.scale != 1.0 { visit.settle() }
 }
 
 pub view Stage() {
@@ -81,6 +84,11 @@ pub view Stage() {
     }
   }
 
+  fn cancel(event: PointerEvent) {
+    @pointers.cancel(event)
+    if @pointers.count() == 0 { visit.settle() }
+  }
+
   <div class="stage">
     <canvas
       tabindex="0"
@@ -91,7 +99,7 @@ pub view Stage() {
       on.pointermove={move(event)}
       on.pointerleave={@mouse = none}
       on.pointerup={lift(event)}
-      on.pointercancel={@pointers.cancel(event)}
+      on.pointercancel={cancel(event)}
       on.wheel={
         event.prevent_default()
         visit.steer(gestures.wheel(event, always_zooms: true))

@@ -1,7 +1,7 @@
 import test_tabs { BrowserTab, css, wait }
-import ./helpers { open_window }
+import ./helpers { glow_at, open_window, pinch }
 import ./rose/geometry { Circle }
-import ./rose/reading { close_up }
+import ./rose/reading { close_up, reading_spot }
 
 with test_tabs
 
@@ -54,4 +54,132 @@ test "the way back is still there if the glide along it is cut short" {
   tab.click(back)
   helpers.settle()
   expect tab.texts(css(".serial")) == ["Trial 93002"]
+}
+
+// Pointing at any shard but the open one brings up a caption, and stone is dark.
+fn expect_own_scene_above(tab: BrowserTab, spot: Point = reading_spot(desk)) {
+  tab.point_at(css("canvas"), spot.x, spot.y)
+  expect tab.count(css("article")) == 1 and tab.count(css(".caption")) == 0
+  expect [0.0, 4.0, 8.0, 12.0].any(down => glow_at(tab, Point(spot.x, spot.y + down)) != :dark)
+}
+
+test "a scene slides clear of its story after a touch that's interrupted" {
+  set_time_limit(120s)
+  tab = open_window("/?trial=93002")
+  tab.finger_down(css("canvas"), 464.0, 235.0)
+  tab.finger_move(css("canvas"), 464.0, 450.0)
+  tab.cancel_touch()
+  helpers.settle()
+  expect tab.texts(css(".serial")) == ["Trial 93002"]
+
+  // The drag had left another shard here.
+  expect_own_scene_above(tab, Point(464.0, 130.0))
+}
+
+test "a scene slides clear of its story, even if a zoom key interrupts the slide" {
+  set_time_limit(120s)
+  tab = open_window()
+
+  // These pinches go in on the foot of the window, where the story will open.
+  pinch(tab, Point(464.0, 745.0), 20.0)
+  tab.finger_down(css("canvas"), 464.0, 745.0)
+  tab.finger_down(css("canvas"), 484.0, 745.0, finger: 2)
+  tab.finger_move(css("canvas"), 744.0, 745.0, finger: 2)
+  tab.finger_up()
+  tab.finger_up(finger: 2)
+  tab.press_in(css("canvas"), "-")
+  helpers.settle()
+  expect_own_scene_above(tab)
+}
+
+type Nudge = narrow | widen | filter | hide | canceled_touch
+
+test "a rescue arrives and leads back, through anything that doesn't steer the window" {
+  set_time_limit(240s)
+  tab = start_rescue()
+  wait(500ms)
+  expect tab.count(css("article")) == 0
+  var spot = Point(464.0, 235.0)
+  match Nudge.all[each(0..5)] {
+    :narrow => {
+      tab.resize(360, 740)
+      spot = Point(180.0, 180.0)
+    }
+    :widen => {
+      tab.resize(1552, 600)
+      spot = Point(600.0, 150.0)
+    }
+    :filter => tab.click(css(".choice .name", text: "Hail"))
+    :hide => {
+      tab.hide()
+      wait(1m)
+      tab.show()
+    }
+    :canceled_touch => {
+      tab.finger_down(css("canvas"), 300.0, 250.0)
+      tab.cancel_touch()
+    }
+  }
+
+  helpers.settle()
+  expect tab.texts(css(".serial")) == ["Trial 93022"] and tab.address() == "/?trial=93022"
+  expect_own_scene_above(tab, spot)
+  tab.click(back)
+  helpers.settle()
+  expect tab.texts(css(".serial")) == ["Trial 93002"] and not tab.is_visible(back)
+  expect_own_scene_above(tab, spot)
+}
+
+type Diversion = escape | vein | wheel | another_trial
+
+test "a rescue that's abandoned never arrives, and leaves no way back" {
+  set_time_limit(240s)
+  tab = start_rescue()
+  wait(500ms)
+  diversion = Diversion.all[each(0..4)]
+  match diversion {
+    :escape => tab.press("escape")
+    :vein => tab.click("The duet")
+    :wheel => for _ in 0..6 { tab.scroll_by(css("canvas"), 0.0, 200.0) }
+    :another_trial => tab.click("Hear a trial")
+  }
+
+  helpers.settle()
+  if diversion is :another_trial {
+    expect tab.texts(css(".serial")) != ["Trial 93022"] and not tab.is_visible(back)
+    expect_own_scene_above(tab)
+  } else {
+    expect tab.count(css("article")) == 0 and tab.address() == "/"
+  }
+}
+
+test "a resize frames the open story's scene at once, even in the middle of a zoom" {
+  set_time_limit(120s)
+  tab = open_window("/?trial=93002")
+  tab.click("Zoom in")
+  wait(300ms)
+  tab.resize(1552, 600)
+  for pause in [250ms, 4s] {
+    wait(pause)
+    expect tab.texts(css(".serial")) == ["Trial 93002"]
+
+    // The scene's red border is on either side of the reading spot.
+    for x in [472.5, 727.5] {
+      color = tab.color_at(css("canvas"), x, 160.0)
+      expect color.r > 150 and color.g < 80
+    }
+  }
+}
+
+test "slow presses of an arrow lead on to the next scene" {
+  set_time_limit(120s)
+  tab = open_window("/?trial=92455")
+  for _ in 0..12 {
+    tab.press_in(css("canvas"), "down")
+    wait(1500ms)
+  }
+
+  expect tab.texts(css(".serial")) != ["Trial 92455"]
+  tab.point_at(css("canvas"), 464.0, 235.0)
+  expect tab.count(css("article")) == 1 and tab.count(css(".caption")) == 0
 }
