@@ -60,9 +60,7 @@ pub fn Filter.trials(self) -> List<Trial> {
   claim not result.is_empty()
 
   all = List.filled_by(trial_count, number => Trial.numbered(number))
-  prove every trial: Trial { all[trial.number()] == trial } by {
-    each_combination_has_one_number(trial, 0)
-  }
+  prove every trial: Trial { all[trial.number()] == trial }
 
   lit = all.filter(trial => @allows(trial))
   prove lit.has(@example())
