@@ -37,6 +37,14 @@ test "zooming in far enough opens a story, and zooming out closes it" {
   expect tab.count(css("article")) == 0
 }
 
+test "the plus key alone leads from the whole window to a story" {
+  set_time_limit(120s)
+  tab = open_window()
+  for _ in 0..30 { tab.press_in(css("canvas"), "+") }
+  expect tab.is_disabled("Zoom in")
+  expect tab.count(css("article")) == 1
+}
+
 test "the wheel interrupts a glide, and no story opens afterward" {
   tab = open_window()
   tab.press_in(css("canvas"), "enter")
