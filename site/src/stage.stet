@@ -54,10 +54,9 @@ fn steer_by_key(event: KeyEvent) {
   if event.key == "Enter" { visit.open(visit.nearest_trial()) }
   motion = gestures.key(event, visit.frame.width, visit.frame.clear_height()) else return
   event.prevent_default()
-  visit.steer(motion)
 
-  // After an arrow, sliding the scene back would stop slow presses from ever leaving it.
-  if motion.scale != 1.0 { visit.settle() }
+  // An arrow isn't settled, since sliding the scene back would stop slow presses from leaving it.
+  if motion.scale == 1.0 { visit.steer(motion) } else { visit.zoom_at_once(motion.scale) }
 }
 
 pub view Stage() {

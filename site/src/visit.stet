@@ -47,7 +47,7 @@ pub fn resize(measured: Frame) {
 
 pub fn trial_under(pixel: Point) -> Trial? { @outlook.trial_under(pixel, @glazing) }
 
-// Moves the camera with a drag, a pinch, the wheel or a key. Any of those takes over from a glide.
+// Moves the camera with a drag, a pinch, the wheel or an arrow, and takes over from any glide.
 pub fn steer(motion: Motion) {
   glide.stop()
   grabbed = Point(motion.x - motion.dx, motion.y - motion.dy)
@@ -92,6 +92,13 @@ pub fn show_all() { glide(:whole_window) }
 pub fn zoom_by(growth: F64) {
   (subject, zoom) = (Subject(nearest_trial(), @glazing), @camera.zoom * growth)
   glide(if zoom < story_zoom { :glass(subject.room.center, zoom) } else { :scene(subject, zoom) })
+}
+
+// A key that's held repeats too quickly for a glide to get going.
+pub fn zoom_at_once(growth: F64) {
+  glide.stop()
+  @outlook.zoom(growth, @glazing)
+  settle()
 }
 
 action glide(goal: Goal, pause: Duration = 0s) {

@@ -187,6 +187,19 @@ pub fn Outlook.steer(edit self, from: Point, to: Point, growth: F64, glazing: Gl
   if @subject is some(subject) { @trail.reach(subject.trial) }
 }
 
+// Zooms without a pointer to aim by.
+pub fn Outlook.zoom(edit self, growth: F64, glazing: Glazing) {
+  // Going near enough always finds a story, and it's the open one if there is one.
+  claim if (old @camera).zoom * growth >= story_zoom {
+    @told() is not none and (old @told() is none or @told() == old @told())
+  }
+
+  claim @follows_on_from(old @trail)
+
+  spot = reading_spot(@frame)
+  @steer(spot, spot, growth, glazing)
+}
+
 // Ends a gesture. If the scene is left under its own story, a glide sets off to bring it out.
 pub fn Outlook.settle(edit self) {
   claim @phase is not :steered and @told() == old @told() and identical(@trail, old @trail)
