@@ -51,7 +51,7 @@ fn keep_painted(canvas: HTMLCanvasElement) {
 }
 
 fn steer_by_key(event: KeyEvent) {
-  if event.key == "Enter" { visit.open(visit.nearest_trial()) }
+  if event.key == "Enter" { visit.open_nearest() }
   motion = gestures.key(event, visit.frame.width, visit.frame.clear_height()) else return
   event.prevent_default()
 

@@ -37,12 +37,14 @@ test "zooming in far enough opens a story, and zooming out closes it" {
   expect tab.count(css("article")) == 0
 }
 
-test "the plus key alone leads from the whole window to a story" {
+test "the plus key alone leads from the whole window to a story, and 0 leads back" {
   set_time_limit(120s)
   tab = open_window()
   for _ in 0..30 { tab.press_in(css("canvas"), "+") }
   expect tab.is_disabled("Zoom in")
   expect tab.count(css("article")) == 1
+  tab.press_in(css("canvas"), "0")
+  expect tab.count(css("article")) == 0 and tab.is_disabled("Zoom out")
 }
 
 test "the wheel interrupts a glide, and no story opens afterward" {

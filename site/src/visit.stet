@@ -8,7 +8,6 @@ import ./rose/flight { Flight }
 import ./rose/geometry { Point, origin }
 import ./rose/glazing { Glazing }
 import ./rose/outlook { Goal, Outlook, Subject }
-import ./rose/reading { story_zoom }
 import ./rose/tracery { rim_radius }
 
 // How far a tap may miss by, in pixels.
@@ -84,21 +83,16 @@ pub fn open_at(pixel: Point) {
   open(@glazing.aimed_at(point, reach, @filter))
 }
 
-pub fn nearest_trial() -> Trial { @told else @glazing.trial_near(@camera.center) }
+pub fn open_nearest() { glide(:close_up(@outlook.nearest_subject(@glazing))) }
 
 pub fn show_all() { glide(:whole_window) }
 
-// This heads for the nearest glass, since the middle of the view is often stone.
-pub fn zoom_by(growth: F64) {
-  (subject, zoom) = (Subject(nearest_trial(), @glazing), @camera.zoom * growth)
-  glide(if zoom < story_zoom { :glass(subject.room.center, zoom) } else { :scene(subject, zoom) })
-}
+pub fn zoom_by(growth: F64) { glide(@outlook.goal_of_zoom(growth, @glazing)) }
 
 // A key that's held repeats too quickly for a glide to get going.
 pub fn zoom_at_once(growth: F64) {
   glide.stop()
   @outlook.zoom(growth, @glazing)
-  settle()
 }
 
 action glide(goal: Goal, pause: Duration = 0s) {

@@ -187,7 +187,18 @@ pub fn Outlook.steer(edit self, from: Point, to: Point, growth: F64, glazing: Gl
   if @subject is some(subject) { @trail.reach(subject.trial) }
 }
 
-// Zooms without a pointer to aim by.
+pub fn Outlook.nearest_subject(self, glazing: Glazing) -> Subject {
+  @subject else Subject(glazing.trial_near(@camera.center), glazing)
+}
+
+// With no pointer to aim by, a zoom heads for the nearest glass, since the middle of the view is
+// often stone.
+pub fn Outlook.goal_of_zoom(self, growth: F64, glazing: Glazing) -> Goal {
+  (subject, zoom) = (@nearest_subject(glazing), @camera.zoom * growth)
+  if zoom < story_zoom { :glass(subject.room.center, zoom) } else { :scene(subject, zoom) }
+}
+
+// This goes there at once, without a glide.
 pub fn Outlook.zoom(edit self, growth: F64, glazing: Glazing) {
   // Going near enough always finds a story, and it's the open one if there is one.
   claim if (old @camera).zoom * growth >= story_zoom {
@@ -196,8 +207,8 @@ pub fn Outlook.zoom(edit self, growth: F64, glazing: Glazing) {
 
   claim @follows_on_from(old @trail)
 
-  spot = reading_spot(@frame)
-  @steer(spot, spot, growth, glazing)
+  @set_off(@goal_of_zoom(growth, glazing))
+  @arrive()
 }
 
 // Ends a gesture. If the scene is left under its own story, a glide sets off to bring it out.

@@ -47,6 +47,7 @@ table Growth | amount: F64 {
 type Step =
   | resize(Screen)
   | steer(u8, u8, i8, i8, Growth)
+  | zoom(Growth)
   | let_go
   | fly(u8)
   | land
@@ -65,6 +66,7 @@ fn Outlook.take_step(edit self, step: Step, rose: Glazing) {
       to = Point(@frame.width * F64(x) / 255.0, @frame.height * F64(y) / 255.0)
       @steer(Point(to.x - 6.0 * F64(dx), to.y - 6.0 * F64(dy)), to, growth.amount, rose)
     }
+    :zoom(growth) => @zoom(growth.amount, rose)
     :let_go => @settle()
     :fly(progress) => if @phase is :gliding(goal) {
       @fly_through(Flight(@camera, goal.camera(@frame)).camera_at(F64(progress) / 255.0))
