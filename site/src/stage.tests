@@ -39,6 +39,19 @@ test "pointing at a shard names its trial" {
   expect tab.count(css(".caption")) == 0
 }
 
+test "beside a lit band, the caption names the trial that a click opens" {
+  set_time_limit(120s)
+  tab = open_window()
+  tab.click(css(".choice .name", text: "Rain"))
+  tab.point_at(css("canvas"), 466.0, 328.0)  // The dim shard here has a high wind.
+  named = tab.texts(css(".caption > *"))
+  tab.pointer_down()
+  tab.pointer_up()
+  settle()
+  expect tab.texts(css("article h2, article h3")) == named
+  expect named[1] == "Rain"
+}
+
 test "a touch that's interrupted opens nothing, and the next tap still works" {
   tab = open_window()
   tab.finger_down(css("canvas"), 300.0, 250.0)
