@@ -1,3 +1,4 @@
+import random
 import test_tabs { BrowserTab, css, wait }
 import ./helpers { Glow, glow_at, open_window, pixel_over, settle, pinch }
 import ./rose/geometry { Point }
@@ -50,6 +51,30 @@ test "beside a lit band, the caption names the trial that a click opens" {
   settle()
   expect tab.texts(css("article h2, article h3")) == named
   expect named[1] == "Rain"
+}
+
+test "wherever there's a caption, a click opens its trial, whatever the filter and the zoom" {
+  set_time_limit(240s)
+  tab = open_window()
+  tab.set_reduced_motion(true)
+  var rng = random.new(1386), captions = 0
+  for weather in ["Rain", "Hail", "Snow"] {
+    tab.click(css(".choice .name", text: weather))
+    for presses in 0..8 {
+      tab.press_in(css("canvas"), "0")
+      for _ in 0..presses { tab.press("+") }
+      tab.point_at(css("canvas"), F64(200 + rng.below(500)), F64(150 + rng.below(500)))
+      named = tab.texts(css(".caption > *"))
+      if named.is_empty() { continue }
+      captions += 1
+      tab.pointer_down()
+      tab.pointer_up()
+      wait(50ms)
+      expect tab.texts(css("article h2, article h3")) == named
+    }
+  }
+
+  expect captions >= 12  // Most of the window is glass.
 }
 
 test "a touch that's interrupted opens nothing, and the next tap still works" {
