@@ -64,7 +64,7 @@ pub view Stage() {
   var taps = gestures.Taps.new()
   var mouse: Point? = none
   live pointed_at = if @mouse is some(pixel) and not visit.is_gliding {
-    visit.trial_under(pixel)
+    visit.captioned_at(pixel)
   } else {
     none
   }

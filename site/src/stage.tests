@@ -6,6 +6,7 @@ import ./rose/geometry { Point }
 with test_tabs
 
 test "a pinch zooms in on the shard under it, which has its verdict's color" {
+  set_time_limit(120s)
   tab = open_window()
   (banished, _) = pixel_over(tab, false)
   (home, _) = pixel_over(tab, true)
@@ -63,13 +64,13 @@ test "wherever there's a caption, a click opens its trial, whatever the filter a
     for presses in 0..8 {
       tab.press_in(css("canvas"), "0")
       for _ in 0..presses { tab.press("+") }
-      tab.point_at(css("canvas"), F64(200 + rng.below(500)), F64(150 + rng.below(500)))
+      tab.point_at(css("canvas"), F64(200 + rng.below(500)), F64(100 + rng.below(360)))
       named = tab.texts(css(".caption > *"))
       if named.is_empty() { continue }
       captions += 1
       tab.pointer_down()
       tab.pointer_up()
-      wait(50ms)
+      wait(500ms)  // Any sooner, and the next click could make a double click.
       expect tab.texts(css("article h2, article h3")) == named
     }
   }

@@ -44,8 +44,6 @@ pub fn resize(measured: Frame) {
   if measured != @frame { @outlook.resize(measured) }
 }
 
-pub fn trial_under(pixel: Point) -> Trial? { @outlook.trial_under(pixel, @glazing) }
-
 // Moves the camera with a drag, a pinch, the wheel or an arrow, and takes over from any glide.
 pub fn steer(motion: Motion) {
   glide.stop()
@@ -75,12 +73,20 @@ pub fn rescue(trial: Trial) {
   open(trial)
 }
 
-// A tap that just misses the lit glass, or lands on the stone, opens what it was aimed at.
-pub fn open_at(pixel: Point) {
+// A tap may just miss the lit glass, or land on the stone.
+fn aimed_at(pixel: Point) -> Trial? {
   point = @camera.point_under(pixel, @frame)
-  if point.distance_to(origin) > rim_radius { return }
-  reach = tap_reach / @camera.scale(@frame)
-  open(@glazing.aimed_at(point, reach, @filter))
+  if point.distance_to(origin) > rim_radius { return none }
+  @glazing.aimed_at(point, tap_reach / @camera.scale(@frame), @filter)
+}
+
+pub fn open_at(pixel: Point) {
+  if aimed_at(pixel) is some(trial) { open(trial) }
+}
+
+// A caption names the trial that a click would open. Stone and ornaments have none.
+pub fn captioned_at(pixel: Point) -> Trial? {
+  if @outlook.trial_under(pixel, @glazing) is none { none } else { aimed_at(pixel) }
 }
 
 pub fn open_nearest() { glide(:close_up(@outlook.nearest_subject(@glazing))) }
