@@ -1,4 +1,4 @@
-import test_tabs { css, wait }
+import test_tabs { BrowserTab, css, wait }
 import ./helpers { open_window, settle }
 
 with test_tabs
@@ -32,6 +32,27 @@ test "on a phone, the story begins just beneath the scene, and nothing spills si
   (canvas, story) = (tab.bounding_box(css("canvas")), tab.bounding_box(css("#story")))
   expect story.y.is_near(canvas.y + canvas.height, 1.0)
   expect not tab.overflows_horizontally(css("html"))
+}
+
+// Looks up from the story for the red border at the foot of the scene, between two of its pearls.
+fn shows_foot_of_scene(tab: BrowserTab) -> Bool {
+  (canvas, story) = (tab.bounding_box(css("canvas")), tab.bounding_box(css("#story")))
+  for step in 1..50 {
+    y = (story.y - canvas.y) * (1.0 - F64(step) / 100.0)
+    color = tab.color_at(css("canvas"), canvas.width / 2.0 + 14.0, y)
+    if color.r > 150 and color.g < 80 { return true }
+  }
+
+  false
+}
+
+test "on a tablet, the story leaves all of its scene showing" {
+  set_time_limit(120s)
+  tab = open_window("/?trial=19200")
+  expect shows_foot_of_scene(tab)
+  tab.resize(1024, 768)
+  wait(250ms)
+  expect shows_foot_of_scene(tab)
 }
 
 test "no run of random clicks and keys breaks the page" {
