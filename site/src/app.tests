@@ -55,6 +55,18 @@ test "on a tablet, the story leaves all of its scene showing" {
   expect shows_foot_of_scene(tab)
 }
 
+test "at any width, the longest stories show in full beneath the whole of their scenes" {
+  set_time_limit(240s)
+  tab = open_window("/?trial={each(15_000, 52_020)}")
+  for width in 880..=1680 by 80 {
+    tab.resize(width, 1040)
+    wait(250ms)
+    expect shows_foot_of_scene(tab)
+    acts = tab.bounding_box(css(".acts"))
+    expect acts.y + acts.height <= 1040.0
+  }
+}
+
 test "no run of random clicks and keys breaks the page" {
   set_time_limit(180s)
   open_window().run_random_steps(40)
