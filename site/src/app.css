@@ -45,9 +45,9 @@ aside {
   overflow: hidden;
 }
 
-/* The least height, and the narrow screen's width, are also in stage.stet, which frames each scene. */
-.beneath.open { min-height: min(50%, 330px); max-height: 50% }
+.beneath.open { height: var(--story-height) }
 
+/* This width is also in stage.stet, which frames each scene. */
 @media (width < 60rem) {
   main { --stage-height: min(100vw, 50svh); display: block; height: auto }
   header, aside { padding-inline: 1rem; border: 0 }
@@ -55,5 +55,5 @@ aside {
 
   /* The window stays in sight while the story and the filters scroll under it. */
   .nave { position: sticky; top: 0; z-index: 2; height: var(--stage-height) }
-  .beneath.open { max-height: none; scroll-margin-top: var(--stage-height) }
+  .beneath.open { height: auto; scroll-margin-top: var(--stage-height) }
 }

@@ -19,6 +19,7 @@ view Page() {
       id="story"
       class="beneath"
       class.open={visit.told is not none}
+      style.--story-height="{visit.frame.story_height}px"
       tabindex="-1"
       aria-live="polite"
     >

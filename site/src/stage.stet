@@ -21,20 +21,21 @@ live sight = Sight {
   told: visit.told,
 }
 
+// The story is given just this much of the canvas, and each scene is framed above it.
+fn story_height(width: F64, height: F64) -> F64 {
+  // This matches app.css, where a narrow screen has the story below the canvas and not over it.
+  if Window.matches_media("(width < 60rem)") { return 0.0 }
+
+  // The longest story fits in 928 by 330 pixels, and narrower columns need more lines.
+  min(height / 2.0, 330.0 + max(0.0, 928.0 - width) / 2.0)
+}
+
 fn measure(canvas: HTMLCanvasElement) {
-  height = F64(max(canvas.client_height, 1))
-
-  // These match app.css, where a narrow screen has the story below the canvas and not over it.
-  story_height = if Window.matches_media("(width < 60rem)") {
-    0.0
-  } else {
-    min(height / 2.0, 330.0)
-  }
-
+  (width, height) = (F64(max(canvas.client_width, 1)), F64(max(canvas.client_height, 1)))
   visit.resize(Frame {
-    width: F64(max(canvas.client_width, 1)),
+    width,
     height,
-    story_height,
+    story_height: story_height(width, height),
     pixel_ratio: window.device_pixel_ratio.clamp(1.0, finest_pixel_ratio),
   })
 }

@@ -68,7 +68,7 @@ del { margin-top: -0.45rem; color: var(--faint-ink); font-size: 0.85rem; line-he
   .serial { display: none }
 }
 
-@media (width >= 95rem) {
+@media (width >= 100rem) {
   .telling { font-size: 1.05rem }
   .effects { font-size: 0.88rem }
 }
