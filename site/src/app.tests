@@ -29,9 +29,26 @@ test "on a phone, the story begins just beneath the scene, and nothing spills si
   tab.click("A miracle")
   tab.click("Hear a trial")
   settle()
-  (canvas, story) = (tab.bounding_box(css("canvas")), tab.bounding_box(css("#story")))
-  expect story.y.is_near(canvas.y + canvas.height, 1.0)
+  expect begins_beneath_scene(tab)
   expect not tab.overflows_horizontally(css("html"))
+}
+
+fn begins_beneath_scene(tab: BrowserTab) -> Bool {
+  (canvas, story) = (tab.bounding_box(css("canvas")), tab.bounding_box(css("#story")))
+  story.y.is_near(canvas.y + canvas.height, 1.0)
+}
+
+test "on a phone that's scrolled down to the filters, dragging to a scene brings its story up" {
+  set_time_limit(120s)
+  tab = open_window("/?trial=93002")
+  tab.resize(360, 740)
+  tab.hover("A miracle")
+  tab.finger_down(css("canvas"), 350.0, 180.0)
+  tab.finger_move(css("canvas"), 10.0, 180.0)
+  tab.finger_up()
+  settle()
+  expect tab.texts(css(".serial")) == ["Trial 93101"]
+  expect begins_beneath_scene(tab)
 }
 
 // Looks up from the story for the red border at the foot of the scene, between two of its pearls.
