@@ -1,5 +1,6 @@
 import test_tabs { BrowserTab, css, wait }
-import ./helpers { open_window, settle }
+import ./helpers { open_window, pinch, settle }
+import ./rose/geometry { Point }
 
 with test_tabs
 
@@ -49,6 +50,42 @@ test "on a phone that's scrolled down to the filters, dragging to a scene brings
   settle()
   expect tab.texts(css(".serial")) == ["Trial 93101"]
   expect begins_beneath_scene(tab)
+}
+
+type Approach = tap | pinch | plus | arrows
+
+test "on a narrow screen, a story begins beneath its scene however it was reached" {
+  set_time_limit(240s)
+  tab = open_window()
+  tab.resize(360, 740)
+  for approach in Approach.all {
+    // The arrows go on from the last story, and the others start from the whole window.
+    if approach is not :arrows { tab.press_in(css("canvas"), "0") }
+    before = tab.texts(css(".serial"))
+    tab.hover("A miracle")
+    match approach {
+      :tap => tab.tap(css("canvas"))
+      :pinch => for _ in 0..2 { pinch(tab, Point(180.0, 145.0), 12.0) }
+      :plus => for _ in 0..8 { tab.press("+") }
+      :arrows => for _ in 0..5 { tab.press("up") }
+    }
+
+    settle()
+    expect tab.count(css("article")) == 1 and tab.texts(css(".serial")) != before
+    expect begins_beneath_scene(tab)
+  }
+}
+
+test "a story that opens during a drag doesn't move the canvas from under the finger" {
+  set_time_limit(120s)
+  tab = open_window("/?trial=93002")
+  tab.resize(360, 740)
+  canvas = tab.bounding_box(css("canvas"))
+  tab.finger_down(css("canvas"), 350.0, 180.0)
+  tab.finger_move(css("canvas"), 10.0, 180.0)
+  wait(1s)
+  expect tab.texts(css(".serial")) == ["Trial 93101"]
+  expect canvas.y > 0.0 and tab.bounding_box(css("canvas")) == canvas
 }
 
 // Looks up from the story for the red border at the foot of the scene, between two of its pearls.
