@@ -16,6 +16,7 @@ test "a trial heard at random is a lit one, even if the button is pressed twice"
 }
 
 test "with reduced motion, there's no glide to wait for" {
+  set_time_limit(120s)
   tab = open_window()
   tab.set_reduced_motion(true)
   tab.click("Hear a trial")

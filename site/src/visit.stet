@@ -1,4 +1,5 @@
 // The state of a visit: where the person is looking, which glass is lit, and whose story is open.
+import page
 import extra/gestures { Motion }
 import ./address { link_to, linked_trial }
 import ./court/filter { Filter, Pick }
@@ -34,6 +35,18 @@ task follow_in_address {
   // Browsers limit how often the address may change, and a drag passes over many shards.
   await sleep(300ms)
   link_to(@told)
+}
+
+// On a narrow screen, the page may have been scrolled past the place where a story begins. Going
+// back there leaves the canvas where it is, so it's safe in the middle of a gesture.
+task scroll_back_to_story {
+  run while @told is not none
+  restart on @told
+
+  await next_draw()
+  canvas = page.rect("canvas") else panic("the canvas is always drawn")
+  story = page.rect("#story") else panic("the story's place is always drawn")
+  if story.y < canvas.y + canvas.height { Window.scroll_to("story") }
 }
 
 pub fn toggle(pick: Pick) { @filter.toggle(pick) }
@@ -112,7 +125,7 @@ action glide(goal: Goal, pause: Duration = 0s) {
 
   @outlook.arrive()
 
-  // On a narrow screen, the page may have been scrolled past the place where a story begins.
+  // On a narrow screen, this also scrolls the title away, to leave more room for the story.
   await next_draw()
   if @told is not none { Window.scroll_to("story") }
 }
