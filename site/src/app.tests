@@ -89,6 +89,16 @@ test "a story that opens during a drag doesn't move the canvas from under the fi
   expect canvas.y > 0.0 and tab.bounding_box(css("canvas")) == canvas
 }
 
+test "in a narrow window, going back up the filters doesn't take the focus under the canvas" {
+  set_time_limit(120s)
+  tab = open_window()
+  tab.resize(800, 700)
+  tab.focus("A wet nap")
+  for _ in 0..9 { tab.press("shift+tab") }
+  expect tab.texts(css(":focus .name")) == ["Rain"]
+  expect not tab.bounding_box(css(":focus")).overlaps(tab.bounding_box(css("canvas")))
+}
+
 // Looks up from the story for the red border at the foot of the scene, between two of its pearls.
 fn shows_foot_of_scene(tab: BrowserTab) -> Bool {
   (canvas, story) = (tab.bounding_box(css("canvas")), tab.bounding_box(css("#story")))
