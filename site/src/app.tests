@@ -99,6 +99,27 @@ test "in a narrow window, going back up the filters doesn't take the focus under
   expect not tab.bounding_box(css(":focus")).overlaps(tab.bounding_box(css("canvas")))
 }
 
+test "every control of the story and the filters is in sight while it has the focus" {
+  set_time_limit(240s)
+  tab = open_window("/?trial=93002")
+  tab.click("What might have saved her?")
+  for (width, height) in [(800, 700), (360, 740), (640, 400), (1280, 500)] {
+    tab.resize(width, height)
+    for (first, key, last) in [
+      ("A miracle", "shift+tab", "Read the story again"),
+      ("Read the story again", "tab", "A miracle"),
+    ] {
+      tab.focus(first)
+      while not tab.is_focused(last) {
+        tab.press(key)
+        (control, canvas) = (tab.bounding_box(css(":focus")), tab.bounding_box(css("canvas")))
+        ceiling = if width < 960 { canvas.y + canvas.height } else { 0.0 }
+        expect ceiling < control.y + control.height / 2.0 < F64(height)
+      }
+    }
+  }
+}
+
 // Looks up from the story for the red border at the foot of the scene, between two of its pearls.
 fn shows_foot_of_scene(tab: BrowserTab) -> Bool {
   (canvas, story) = (tab.bounding_box(css("canvas")), tab.bounding_box(css("#story")))
