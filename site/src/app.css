@@ -56,4 +56,7 @@ aside {
   /* The window stays in sight while the story and the filters scroll under it. */
   .nave { position: sticky; top: 0; z-index: 2; height: var(--stage-height) }
   .beneath.open { height: auto; scroll-margin-top: var(--stage-height) }
+
+  /* Whatever takes the focus stops short of the window, with room for its ring. */
+  .beneath :global(*), aside :global(*) { scroll-margin-top: calc(var(--stage-height) + 0.5rem) }
 }
