@@ -132,3 +132,13 @@ test "the scene shows how each juror voted, and slides back out from under its s
   settle()
   expect coats(tab) == all_but_odo
 }
+
+test "the canvas is as sharp as each screen that its window is moved to" {
+  set_time_limit(120s)
+  tab = open_window("/?trial=93002")
+  for (pixel_ratio, width) in [(2.0, "1856"), (1.5, "1392"), (1.0, "928"), (3.0, "1856")] {
+    tab.resize(1280, 800, pixel_ratio: pixel_ratio)
+    wait(250ms)
+    expect tab.attribute(css("canvas"), "width") == width
+  }
+}
