@@ -40,8 +40,18 @@ fn measure(canvas: HTMLCanvasElement) {
   })
 }
 
+// Moving to another screen can change the pixel ratio, and leave the canvas's size alone.
+action measure_on_each_screen(canvas: HTMLCanvasElement) {
+  restart if running
+
+  loop {
+    measure(canvas)
+    _ = await window.match_media("(resolution: {window.device_pixel_ratio}dppx)").next_change()
+  }
+}
+
 fn keep_painted(canvas: HTMLCanvasElement) {
-  measure(canvas)
+  measure_on_each_screen(canvas)
   ResizeObserver(_ => measure(canvas)).observe(canvas)
   var painter = Painter(canvas, visit.glazing)
   loop {
