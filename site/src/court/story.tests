@@ -67,3 +67,9 @@ test "however the nine vote, the ending names her few friends or her few foes, a
     }
   }
 }
+
+test "anger that outlasts the knight's fainting is said to have lasted" {
+  story = story_of(Trial.numbered(60_448))
+  expect story[3].event.telling.ends_with("stay angry.")
+  expect story[4].event.telling.contains("still")
+}
