@@ -101,3 +101,23 @@ test "a room is only said to be in the mood that the earlier sentences left it i
 
   expect used.size == moods.size
 }
+
+// This goes by the jurors' hearts, so it needs no list of the sentences that calm or feed them.
+test "a mood that has just faded in most of the room is only said to be there still" {
+  set_time_limit(180s)
+  var first_broken_in = Map<Text, Int>()
+  for number in 0..trial_count {
+    story = story_of(Trial.numbered(number))
+    for at in 1..5 {
+      words = story[at].event.telling.replace("\n", " ")
+      for (phrase, mood) in moods {
+        if not words.contains(phrase) or words.contains("still") { continue }
+        has_faded = story[at - 1].effects()
+          .any(effect => effect.feeling == mood and not effect.rose and effect.jurors.size >= 5)
+        if has_faded { _ = first_broken_in.get_or_insert(phrase, number) }
+      }
+    }
+  }
+
+  expect first_broken_in == Map()
+}
