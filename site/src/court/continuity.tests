@@ -73,12 +73,12 @@ test "no sentence contradicts an earlier one, tells old news, or leans on what w
 }
 
 const moods: List<(Text, Feeling)> = [
-  ("hard faces", :grudge),
-  ("scowling jurors", :grudge),
-  ("an angry room", :grudge),
+  ("how hard the faces", :grudge),
+  ("scowling", :grudge),
+  ("anger in the room", :grudge),
   ("the jury’s stomachs", :hunger),
-  ("hungry jury", :hunger),
-  ("ready to laugh", :affection),
+  ("hungry,", :hunger),
+  ("laugh", :affection),
 ]
 
 fn total(jury: Jury, feeling: Feeling) -> Int {

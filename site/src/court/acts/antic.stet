@@ -109,7 +109,8 @@ pub fn antic(trial: Trial, mood: Feeling) -> Event {
     }
     :sleeps if mood is :grudge => Event {
       telling: """
-        Mirabelle falls asleep. To an angry room, it looks very like contempt of court.
+        Mirabelle falls asleep. There is still enough anger in the room for it to look very like
+        contempt of court.
         """,
       stirs: [:grudge(:everyone, 1)],
     }
@@ -153,8 +154,8 @@ pub fn antic(trial: Trial, mood: Feeling) -> Event {
     }
     :nuzzles if mood is :hunger => Event {
       telling: """
-        Mirabelle nuzzles Perrine’s apron. A hungry jury can only think that she is looking for
-        more.
+        Mirabelle nuzzles Perrine’s apron. The jury, still hungry, can only think that she is
+        looking for more.
         """,
       stirs: [:grudge(:poor, 1)],
     }
@@ -173,7 +174,7 @@ pub fn antic(trial: Trial, mood: Feeling) -> Event {
     }
     :farrows if mood is :hunger => Event {
       telling: """
-        Mirabelle lies down and has nine piglets. The hungry jury counts nine more mouths.
+        Mirabelle lies down and has nine piglets. The jury, still hungry, counts nine more mouths.
         """,
       stirs: [:hunger(:everyone, 1)],
     }

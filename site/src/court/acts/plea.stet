@@ -19,7 +19,7 @@ pub fn plea(trial: Trial, mood: Feeling) -> Event {
     }
     :perrine if mood is :grudge => Event {
       telling: """
-        Perrine stands up to speak, sees all those hard faces, and can’t get out a word.
+        Perrine steps up to speak, sees how hard the faces still are, and can’t get out a word.
         """,
       stirs: [:affection(:parents, 1)],
     }
@@ -39,8 +39,8 @@ pub fn plea(trial: Trial, mood: Feeling) -> Event {
     }
     :grandmother if mood is :grudge => Event {
       telling: """
-        The grandmother goes down the row of scowling jurors, and names what each of them stole
-        as a child.
+        The grandmother finds the jurors still scowling, and goes down the row naming what each
+        of them stole as a child.
         """,
       stirs: [:grudge(:everyone, -1)],
     }
@@ -134,7 +134,7 @@ pub fn plea(trial: Trial, mood: Feeling) -> Event {
     :fool if mood is :affection => Event {
       telling: """
         The fool calls a crust as a witness, and gets it to admit that it led her on. The room
-        is ready to laugh.
+        can still laugh.
         """,
       stirs: [:grudge(:everyone, -1), :affection(:merry, 1)],
     }
