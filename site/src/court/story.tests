@@ -73,3 +73,11 @@ test "anger that outlasts the knight's fainting is said to have lasted" {
   expect story[3].event.telling.ends_with("stay angry.")
   expect story[4].event.telling.contains("still")
 }
+
+test "an ending doesn't forget Perrine's plea, or the piglets" {
+  (banished, farrowed) = (Trial.numbered(0), Trial.numbered(1815))
+  expect ending_of(hold(banished)).ends_with("walking home alone.")
+  expect story_of(banished)[3].event.telling.contains("begs")
+  expect story_of(farrowed)[4].event.telling.contains("nine piglets")
+  expect ending_of(hold(farrowed)).ends_with("The whole village walks them home.")
+}
