@@ -1,6 +1,6 @@
 // Reads each sentence of every story against the sentences before it.
 import ./jury { Feeling, Juror, Jury }
-import ./story { story_of }
+import ./story { ending_of, story_of }
 import ./trial { Trial, trial_count }
 
 // What a phrase asks of the story so far.
@@ -120,4 +120,22 @@ test "a mood that has just faded in most of the room is only said to be there st
   }
 
   expect first_broken_in == Map()
+}
+
+// An ending is chosen by the vote alone, so it can't know what the acts have said.
+test "no act foretells what Perrine will do, and no ending counts who goes home" {
+  set_time_limit(180s)
+  var broken = Set<Text>()
+  for number in 0..trial_count {
+    story = story_of(Trial.numbered(number))
+    for passage in story {
+      words = passage.event.telling.replace("\n", " ")
+      if words.cut_text("Perrine").1 is some(rest) and rest.contains(" will ") { broken.add(words) }
+    }
+
+    ending = ending_of(story[4].after)
+    if [" two ", " both ", " pair "].any(count => ending.contains(count)) { broken.add(ending) }
+  }
+
+  expect broken == Set()
 }
