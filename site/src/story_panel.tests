@@ -110,7 +110,7 @@ const endings: List<(Text, Text, Text)> = [
   (
     "00310",
     "She goes home, 9 votes to 0",
-    "Even the baker raises his hand. The whole village walks the two of them home.",
+    "Even the baker raises his hand. The whole village walks them home.",
   ),
 ]
 

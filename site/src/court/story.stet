@@ -108,7 +108,7 @@ pub fn verdict_of(jury: Jury) -> Text {
 spec fn is_happy(ending: Str) -> Bool {
   ending.ends_with("before anyone can think again.")
     or ending.ends_with("in her own straw tonight.")
-    or ending.ends_with("the two of them home.")
+    or ending.ends_with("walks them home.")
 }
 
 spec fn is_sad(ending: Str) -> Bool {
@@ -148,6 +148,6 @@ pub fn ending_of(jury: Jury) -> Text {
     4 => "{friends} would have kept her. One more hand, and Perrine wouldn’t be walking home alone."
     5 => "It is carried by a single hand. Perrine hurries her away before anyone can think again."
     6..=8 => "{foes} will grumble until harvest, but Mirabelle sleeps in her own straw tonight."
-    else => "Even the baker raises his hand. The whole village walks the two of them home."
+    else => "Even the baker raises his hand. The whole village walks them home."
   }
 }

@@ -12,7 +12,7 @@ pub fn plea(trial: Trial, mood: Feeling) -> Event {
   match trial.advocate {
     :perrine if trial.witness is :brother => Event {
       telling: """
-        Perrine takes her brother’s hand, and says that if the sow must go, they will both go
+        Perrine takes her brother’s hand, and begs that if the sow must go, they may both go
         with her.
         """,
       stirs: [:affection(:parents, 2), :affection(:everyone, 1)],
