@@ -1,4 +1,4 @@
-import ./jury { Heart, Juror }
+import ./jury { Audience, Heart, Juror, Stir, is_among }
 import ./story { Passage, story_of }
 
 // Rain takes 1 from every hunger and gives the parents 1 affection. The Elder takes 1 from the
@@ -67,5 +67,49 @@ test "every story names its own witness, advocate and antic" {
       name = if title[0] == "Perrine" { title[0] } else { title[1] }
       expect words_of(passage).contains(name)
     }
+  }
+}
+
+// The words by which a sentence says who was touched.
+const audiences: List<(Text, Audience)> = [
+  ("the devout", :devout),
+  ("the poor", :poor),
+  ("the merry", :merry),
+  ("the traders", :traders),
+  ("those with goods to sell", :traders),
+  ("those with a living to earn", :traders),
+  ("those who keep beasts", :herders),
+  ("everyone", :everyone),
+  ("every juror", :everyone),
+  ("the others", :everyone),
+  ("the whole court", :everyone),
+  ("the whole jury", :everyone),
+]
+
+test "whenever a sentence speaks of a group, its event stirs all of that group" {
+  set_time_limit(180s)
+  var events = Set<(Text, List<Stir>)>()
+  for number in 0..100_000 {
+    for passage in story_of(Trial.numbered(number)) {
+      words = words_of(passage).lower_ascii().replace("not everyone", "only some")
+      events.add((words, passage.event.stirs))
+    }
+  }
+
+  var overstated = List<Text>()
+  for (words, stirs) in events {
+    for (phrase, audience) in audiences {
+      named = Juror.all.filter(juror => words.contains(phrase) and is_among(juror, audience))
+      if not named.all(juror => stirs.any(stir => reaches(stir, juror))) { overstated.push(words) }
+    }
+  }
+
+  expect overstated == []
+}
+
+fn reaches(stir: Stir, juror: Juror) -> Bool {
+  match stir {
+    :hunger(audience, _) | :grudge(audience, _) | :affection(audience, _) =>
+      is_among(juror, audience)
   }
 }
