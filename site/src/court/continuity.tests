@@ -23,7 +23,7 @@ const demands: List<(Text, Demand)> = [
   ("nothing at all about any bread", :after("The forester")),
   ("asks the witness", :never_after("thrown out")),
   ("has the witness", :never_after("thrown out")),
-  ("heaven is on everyone’s mind", :never_after("Devil")),
+  ("heaven on their minds", :never_after("Devil")),
   ("no devil could do that", :after("instrument of the Devil")),
   ("her brother’s hand", :after("little brother")),
   ("the minstrel’s tune", :after("minstrel")),

@@ -33,8 +33,8 @@ pub fn antic(trial: Trial, mood: Feeling) -> Event {
     }
     :kneels if trial.weather is :rainbow or trial.witness is :priest | :pilgrim => Event {
       telling: """
-        Mirabelle kneels. It is to reach an acorn, but heaven is on everyone’s mind, and someone
-        whispers “miracle”.
+        Mirabelle kneels. It is to reach an acorn, but the devout have heaven on their minds, and
+        someone whispers “miracle”.
         """,
       stirs: [:affection(:devout, 3)],
     }

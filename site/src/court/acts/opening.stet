@@ -108,7 +108,7 @@ pub fn opening(judge: Judge, weather: Weather) -> Event {
     (:scholar, _) => Event {
       telling: """
         The Scholar proves in Latin that a beast cannot sin. Only the sexton follows him, and
-        the others think of dinner.
+        the merry think of dinner.
         """,
       stirs: [:grudge(:only(:anseau), -3), :hunger(:merry, 1)],
     }
