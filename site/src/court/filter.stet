@@ -79,6 +79,8 @@ pub fn Tally.percent(self) -> Text {
   require 0 <= @acquittals <= @trials
   claim (result == "0%") == (@acquittals == 0)
   claim (result == "100%") == (0 < @acquittals and @acquittals == @trials)
+  claim if 0 < 200 * @acquittals < @trials { result == "<1%" }
+  claim if 199 * @trials <= 200 * @acquittals < 200 * @trials { result == ">99%" }
 
   // Any other share is rounded to the nearest whole number.
   claim every whole in 1..100 {

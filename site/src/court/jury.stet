@@ -100,6 +100,24 @@ pub proof fn only_kindness_helps(heart: Heart, juror: Juror, stir: Stir) {
   claim if after.is_merciful() and not heart.is_merciful() { is_kindness(stir) }
 }
 
+// How far a stir asks that one feeling of one juror be moved.
+spec fn pull_on(juror: Juror, feeling: Feeling, stir: Stir) -> Int {
+  (named, audience, shift) = match stir {
+    :hunger(who, amount) => (Feeling.hunger, who, amount)
+    :grudge(who, amount) => (Feeling.grudge, who, amount)
+    :affection(who, amount) => (Feeling.affection, who, amount)
+  }
+
+  if feeling == named and is_among(juror, audience) { shift } else { 0 }
+}
+
+// A stir moves its own feeling in its own audience, wherever there's room, and moves nothing else.
+pub proof fn stirs_go_where_they_say(heart: Heart, juror: Juror, stir: Stir, feeling: Feeling) {
+  spec (was, now) = (heart.strength(feeling), heart.stirred(juror, stir).strength(feeling))
+  claim (now > was) == (pull_on(juror, feeling, stir) > 0 and was < strongest)
+  claim (now < was) == (pull_on(juror, feeling, stir) < 0 and was > 0)
+}
+
 // The hearts are private, so that a stir is the only way for anything to reach them.
 pub type Jury { hearts: [Heart; jury_size] }
 

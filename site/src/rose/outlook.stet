@@ -135,7 +135,7 @@ pub fn Outlook.hope_for(edit self, rescue: Trial) {
 // This is one frame of a glide. It does nothing once something else has taken over.
 pub fn Outlook.fly_through(edit self, camera: Camera) {
   claim identical(@phase, old @phase) and identical(@trail, old @trail)
-  claim @phase is :gliding(_) or identical(self, old self)
+  claim if @phase is :gliding(_) { identical(@camera, camera) } else { identical(self, old self) }
 
   if @phase is not :gliding(_) { return }
   @camera = camera
@@ -166,10 +166,18 @@ pub fn Outlook.trial_under(self, pixel: Point, glazing: Glazing) -> Trial? {
 // Moves the glass at one pixel to another, and magnifies it there. Zooming in chooses the shard
 // that's pointed at, and backing away keeps the story that's open.
 pub fn Outlook.steer(edit self, from: Point, to: Point, growth: F64, glazing: Glazing) {
+  spec pixel = if growth > 1.0 { to } else { reading_spot(old @frame) }
   claim @phase is :steered and @follows_on_from(old @trail)
   claim @told() is none
     or (growth < 1.0 and @told() == old @told())
-    or @told() == @trial_under(if growth > 1.0 { to } else { reading_spot(@frame) }, glazing)
+    or @told() == @trial_under(pixel, glazing)
+
+  // From near enough, the shard that's aimed at is never left in sight with no story open.
+  claim if @trial_under(pixel, glazing) is some(trial) {
+    @told() is not none
+      or @camera.zoom < story_zoom
+      or not is_in_sight(glazing.shard_of(trial).room, @camera, @frame)
+  }
 
   camera = @camera.dragged(from, to, growth, @frame)
   kept = if growth < 1.0 { if_in_sight(@subject, camera, @frame) } else { none }
