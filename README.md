@@ -11,7 +11,7 @@ It's written in Stet, whose pages are experimental. It has only been tried in Ch
 
 ## Using it
 
-- **Click a shard,** or scroll, pinch and drag until it becomes a scene with its story beneath. With the window focused, the arrows, `+` and `-` move it, and Enter opens a trial. Escape shows the whole window again.
+- **Click a shard,** or scroll, pinch and drag until it becomes a scene with its story beneath. With the window focused, the arrows move it, `+` and `-` zoom on the nearest shard, and Enter opens that one. Escape shows the whole window again.
 - **Filter** by any of the five factors, and the other glass dims. Each bar is the share of trials in which she goes home, given the other filters. "Hear a trial" opens a lit one at random, and "Veins of mercy" gives away six of the causes.
 - **Ask "What might have saved her?"** under a sad ending, and glide to any of the answers.
 - **"Their hearts"** shows why each villager voted as they did.
@@ -24,13 +24,13 @@ Each great petal is a judge, and each of its ten openings a witness. In an openi
 | Rule | Proved | Only tested |
 |-|-|-|
 | Every combination is tried once, and has one shard. | The numbers 0 to 99,999 match the combinations one to one. The vote that's stored for each is the one that its simulation gives. | The shards fill their openings, and each of the 100,000 is found again by pointing at it. Some 800 shards' colors, from all hundred openings, are read back from the canvas while the whole window shows, on a screen that's fine enough to tell them apart. More are read under a filter, and at two zooms. |
-| Verdicts come from the villagers' hunger, grudges and affection. | She goes home just when at least five of the nine feel more affection than hunger and grudge together. At the moment that a villager is fed, soothed or charmed, that can't cost her their vote, and no other stir can win it. | What each weather and speech stirs, and in whom, is tested on examples. A fingerprint of all the votes notices a change to them. |
-| Each story matches its simulation. | A story has the five events that the simulation used, in order. They take the jury from dawn to the very state that it voted in, with nothing left out. Each line about who was moved has just the villagers whose feeling changed that way, and no change lacks a line. | All 100,000 stories are checked against lists of names, weathers and moods, and of phrases that need or rule out an earlier one. A clash that isn't on those lists would pass. Putting names into words is tested for all 512 groups of villagers. Whether a sentence is a fair reason for its effect is the author's judgment. |
+| Verdicts come from the villagers' hunger, grudges and affection. | She goes home just when at least five of the nine feel more affection than hunger and grudge together. At the moment that a villager is fed, soothed or charmed, that can't cost her their vote, and no other stir can win it. A stir moves just the feeling and the group that it's for. | What each weather and speech stirs, by how much, and who is in each group, are tested on examples. A fingerprint of all the votes notices a change to them. |
+| Each story matches its simulation. | A story has the five events that the simulation used, in order. They take the jury from dawn to the very state that it voted in, with nothing left out. Each line about who was moved has just the villagers whose feeling changed that way, and no change lacks a line. | All 100,000 stories are checked against lists of names, weathers and moods, and of phrases that need or rule out an earlier one. A group that's spoken of has to be stirred, a mood that has just faded needs a "still", and no act may say what Perrine will do. A clash in words that aren't on those lists would pass. Putting names into words is tested for all 512 groups of villagers. Whether a sentence is a fair reason for its effect is the author's judgment. |
 | The verdict and the ending match the vote. | The verdict line gives the true outcome and count. The ending closes sadly up to four votes and happily from five, and has the right count of hands or the right side's villagers. | That the page shows them, for one trial at each count from 0 to 9. The names in the ending, for all 512 ways to vote. |
 | Each scene shows its own trial. | Its layers are its trial's weather, cast, antic, votes and verdict, and no other's. | That each of the fifty choices' layers has its own figure. Twelve scenes' robes, ground, sky, votes and Perrine are read back from the canvas. |
-| A filter lights the trials that match, and counts them truly. | A trial is allowed just when it matches a pick in each factor that has any, and some trial always does. The count and the figures behind each bar are exact. A share reads 0% or 100% only when it's just that, and from 1% to 99% it's rounded to the nearest. | That the page shows those figures, the lengths of all fifty bars under one filter, and the dimming. |
+| A filter lights the trials that match, and counts them truly. | A trial is allowed just when it matches a pick in each factor that has any, and some trial always does. The count and the figures behind each bar are exact. A share reads 0% or 100% only when it's just that, and "<1%" or ">99%" when it would only round to that. Any other is rounded to the nearest. | That the page shows those figures, the lengths of all fifty bars under one filter, and the dimming. |
 | A rescue differs in just one thing, and the window admits it when there's none. | The rescues are exactly the trials that differ in one thing and send her home, so there are none only when no single change helps. The "nearest mercy" is an acquittal that takes the fewest changes. | That none is listed twice, for every banishment. That the page lists them, glides to them, and shows the admission: for five rescues, one, and none with mercy two or three changes away. |
-| A story belongs to the scene above it. | A glide to anywhere else closes the story. It opens its own on arrival, with the camera worked out for the canvas's size at that moment. A resize keeps the open story and frames it afresh. During a gesture or a glide, every move checks that the scene is still on the canvas, and no story stays open that fails the check. When a gesture is settled, the scene is clear of its story or a glide sets off to center it. | The geometry behind those checks and cameras: all 100,000 scenes are framed on four screens, and generated steps interrupt a rescue. That the page passes on each resize and gesture, and finishes each glide. |
+| A story belongs to the scene above it. | A glide to anywhere else closes the story. It opens its own on arrival, with the camera worked out for the canvas's size at that moment. A resize keeps the open story and frames it afresh. During a gesture or a glide, every move checks that the scene is still on the canvas, and no story stays open that fails the check. When a gesture is settled, the scene's middle is clear of the room that's kept for its story, or a glide sets off to center it. Zooming near enough by a key always opens a story, and so does a gesture that's aimed at a shard whose scene is in sight. | The geometry behind those checks and cameras: all 100,000 scenes are framed on four screens, and generated steps interrupt a rescue. That the page passes on each resize and gesture, and finishes each glide. That two of the longest stories fit beneath their whole scenes, at eleven widths. That a phone scrolls to the story, for four ways of reaching it. That a click opens the trial in the caption. |
 | "Back to the sad ending" leads to where the reader came from. | It's only offered under an acquittal, and leads to a banishment that was the last other story open. It's there once the chosen rescue is reached, by a glide or by hand, and only another story takes it away. | That the button is drawn and goes there, after a resize, a filter, a hidden tab, a canceled touch or a key has interrupted a glide. |
 
 The proofs cover calls that return, and don't rule out a panic. That a share has no more acquittals than trials is checked at run time. The camera's arithmetic, the views and everything that's painted are only tested.
@@ -40,6 +40,8 @@ The brief leaves these open, and they were decided so:
 - Nothing in a trial is random. The votes are worked out when the page is built, and a trial is held again whenever it's drawn or told.
 - Where no single change helps, the page says so, and then offers the nearest acquittal with the number of changes that it takes.
 - The open trial stays lit, even if the filter leaves it out.
+- A click within twelve pixels of lit glass opens that, and the caption names it too. A click on the stone opens the nearest shard, but the wheel and a pinch go just where they're aimed.
+- A story takes at most half of a wide screen's height, and scrolls if it needs more.
 - A gesture may push a scene under its own story, and it slides back out afterward. The arrow keys leave it where it is, so that slow presses can reach the next scene.
 - A story that opens in passing, during a drag, counts as another story, and ends the way back.
 

@@ -93,7 +93,8 @@ spec fn is_kindness(stir: Stir) -> Bool {
   }
 }
 
-// Feeding, soothing or charming a juror never costs her a vote, and nothing else can win her one.
+// Feeding, soothing or charming a juror never costs her a vote there and then, and nothing else can
+// win her one. It may still change the room's mood, and so what happens in a later act.
 pub proof fn only_kindness_helps(heart: Heart, juror: Juror, stir: Stir) {
   spec after = heart.stirred(juror, stir)
   claim if heart.is_merciful() and is_kindness(stir) { after.is_merciful() }

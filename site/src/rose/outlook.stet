@@ -50,7 +50,8 @@ pub type Outlook {
   subject: Subject?,
   trail: Trail,
 }
-  // No story is ever open while its scene is off the canvas, or during a glide to somewhere else.
+  // No story stays open once a move has taken its scene off the canvas, or during a glide to
+  // somewhere else. That a goal's own camera shows its scene is only tested.
   claim if @subject is some(subject) {
     match @phase {
       :arrived(goal) => identical(goal.subject(), @subject)
