@@ -19,6 +19,15 @@ It's written in Stet, whose pages are experimental. It has only been tried in Ch
 
 Each great petal is a judge, and each of its ten openings a witness. In an opening, antics run along the glass and weathers across it, and the ten shards where two meet are the advocates. Lighter glass means more votes for mercy. The red flowers and the picture at the hub are only ornament.
 
+## Experimenting on a trial
+
+- **"What if…"** is under every story. It lists each factor's ten choices, marks the trial's own, and gives the votes for mercy with just one of the other 45 in its place. The filter has no part in it.
+- **Steps form a chain,** of any length. A what-if, a rescue and the nearest mercy are each a step, even to a trial that's already in the chain. "Undo" goes back one, and reads "Back to the sad ending" where that step led from a banishment to an acquittal.
+- **A step or an undo counts when its story opens,** by the glide or by hand after an interruption. Only the one that was chosen last is waited for. Any other story ends the chain, even in passing, and so does a reload. Closing and reopening the same story doesn't.
+- **A story is compared with the one before it** in the chain. Each changed choice is marked, and any other act whose event differs, if only in its words, is marked "Went differently". Either mark opens the old act's words. A count that differs also gives the old one, and a line names the votes that were won and lost.
+- **"Their hearts"** opens at the vote, and has six moments: dawn, and after each act. Each shows every feeling and vote, how far the act really moved each feeling, and the room's totals and mood.
+- **The room's mood** is the greatest of its three totals: hunger, grudge and affection. Ties go to grudge, and then hunger. The mood after the witness can change what comes of the advocate's speech, and the mood after that speech can change what comes of the pig's antic.
+
 ## The rules that it keeps
 
 | Rule | Proved | Only tested |
@@ -43,7 +52,7 @@ The brief leaves these open, and they were decided so:
 - A click within twelve pixels of lit glass opens that, and the caption names it too. A click on the stone opens the nearest shard, but the wheel and a pinch go just where they're aimed.
 - A story takes at most half of a wide screen's height, and scrolls if it needs more.
 - A gesture may push a scene under its own story, and it slides back out afterward. The arrow keys leave it where it is, so that slow presses can reach the next scene.
-- A story that opens in passing, during a drag, counts as another story, and ends the way back.
+- A click on the glass counts even during a glide.
 
 ## The code
 
