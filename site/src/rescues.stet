@@ -41,7 +41,7 @@ view Alternatives(trial: Trial, factor: Factor, others: [Trial]) {
     </p>
     <div class="ways">
       for other in others key other.number() {
-        <button class="plain rescue" on.click={visit.rescue(other)}>{other.label(factor)}</button>
+        <button class="plain rescue" on.click={visit.step_to(other)}>{other.label(factor)}</button>
       }
     </div>
   </li>
@@ -57,7 +57,7 @@ view Admission(trial: Trial) {
       "All {trial.neighbors().size} of those trials end in banishment too."
     </p>
     if @nearest is some(nearest) {
-      <button class="plain rescue" on.click={visit.rescue(nearest)}>
+      <button class="plain rescue" on.click={visit.step_to(nearest)}>
         "Go to the nearest mercy, {trial.distance_to(nearest)} changes away"
       </button>
     }

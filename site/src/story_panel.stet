@@ -3,6 +3,7 @@ import icons { Icon }
 import ./court/hearing { hold }
 import ./court/jury { Juror, Jury }
 import ./court/story { Effect, Passage, ending_of, name_jurors, story_of, verdict_of }
+import ./court/trail { undo_label }
 import ./court/trial { Trial }
 import ./jury_sheet { JuryButton }
 import ./rescues { Rescues }
@@ -23,8 +24,8 @@ pub view StoryPanel(trial: Trial) {
           if @is_asking { "Read the story again" } else { "What might have saved her?" }
         </button>
       }
-      if visit.way_back is some(sad_twin) {
-        <button class="quiet" on.click={visit.open(sad_twin)}>"Back to the sad ending"</button>
+      if visit.way_back is some(earlier) {
+        <button class="quiet" on.click={visit.undo()}>{undo_label(earlier, trial)}</button>
       }
       <JuryButton class="quiet" label="Their hearts" title="The jury at the vote" jury={@jury}/>
       <button
@@ -52,7 +53,7 @@ pub view StoryPanel(trial: Trial) {
   </article>
 }
 
-// `was` is the title that this act had in the sad ending that the reader has come from.
+// `was` is the title that this act had in the story before this one in the chain.
 view Act(passage: Passage, title: Str, was: Str) {
   <li class.changed={was != title}>
     <h3>{title}</h3>

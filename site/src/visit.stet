@@ -81,9 +81,15 @@ pub fn open_at_random() {
   open(lit[Random.below(lit.size)])
 }
 
-pub fn rescue(trial: Trial) {
-  @outlook.hope_for(trial)
+pub fn step_to(trial: Trial) {
+  @outlook.intend(:step(trial))
   open(trial)
+}
+
+pub fn undo() {
+  earlier = @way_back else return
+  @outlook.intend(:undo)
+  open(earlier)
 }
 
 // A tap may just miss the lit glass, or land on the stone.

@@ -1,50 +1,83 @@
-// The reader's path from story to story, which decides whether there's a way back to a sad ending.
+// The chain of steps that the reader has taken from story to story, and the way back along it.
 import ./hearing { hold }
 import ./trial { Trial }
 
-spec fn is_rescue(from: Trial?, to: Trial?) -> Bool {
-  from is some(sad) and to is some(happy) and not hold(sad).acquits() and hold(happy).acquits()
-}
+pub type Move = step(Trial) | undo
 
 pub type Trail {
-  // The story that was opened last, which may have closed since, and the other one before that.
+  // The story that was opened last, which may have closed since.
   pub readonly latest: Trial? = none,
-  previous: ProofOnly<Trial?> = proof_only(none),
 
-  // The rescue that was chosen under the latest story.
-  pub readonly hoped_for: Trial? = none,
-  pub readonly way_back: Trial? = none,
+  // The stories before that one in the chain, from its start.
+  pub readonly earlier: List<Trial> = [],
+
+  // The move that was last chosen under the latest story. It only counts once its own story opens.
+  pub readonly intended: Move? = none,
 }
-  claim @hoped_for is none or is_rescue(@latest, @hoped_for)
-  // The way back leads from an acquittal to the banishment that was read just before it.
-  claim @way_back is none or (@way_back == @previous and is_rescue(@way_back, @latest))
+  // No story follows itself, so going back always leads to another.
+  claim every at in 1..@earlier.size { @earlier[at - 1] != @earlier[at] }
+  claim @earlier.is_empty() or (@latest is some(trial) and @earlier.last() != trial)
 
 pub fn Trail.new() -> Trail { Trail {} }
 
-// This is ignored unless it leads from a sad ending to a happy one.
-pub fn Trail.hope_for(edit self, rescue: Trial) {
-  claim @latest == old @latest and @way_back == old @way_back
-  claim @hoped_for == if is_rescue(@latest, rescue) { some(rescue) } else { old @hoped_for }
+pub fn Trail.way_back(self) -> Trial? { @earlier.last() }
 
-  sad = @latest else return
-  if not hold(sad).acquits() and hold(rescue).acquits() { @hoped_for = rescue }
+pub fn Trail.intend(edit self, move: Move) {
+  claim @intended == move and @latest == old @latest and @earlier == old @earlier
+
+  @intended = move
+}
+
+// What opening a story does to a trail.
+pub spec fn Trail.follows(self, before: Trail, opened: Trial) -> Bool {
+  // Opening the same story again changes nothing, so an interrupted glide loses nothing.
+  if before.latest == opened { return identical(self, before) }
+  if @latest != opened or @intended is not none { return false }
+  if before.intended == Move.step(opened) and before.latest is some(left) {
+    @earlier == before.earlier + [left]
+  } else if before.intended == Move.undo and before.earlier.last() == opened {
+    @earlier + [opened] == before.earlier
+  } else {
+    @earlier.is_empty()
+  }
 }
 
 pub fn Trail.reach(edit self, trial: Trial) {
-  claim @latest == trial
-
-  // Opening the same story again changes nothing, so an interrupted glide loses nothing.
-  claim if old @latest == trial {
-    identical(self, old self)
-  } else {
-    @previous == old @latest
-      and @hoped_for is none
-      and @way_back == if old @hoped_for == trial { old @latest } else { none }
-  }
+  claim @follows(old self, trial)
 
   if @latest == trial { return }
-  @way_back = if @hoped_for == trial { @latest } else { none }
-  @previous = proof_only(@latest)
+  if @intended == Move.step(trial) and @latest is some(left) {
+    @earlier.push(left)
+  } else if @intended == Move.undo and @way_back() == trial {
+    _ = @earlier.pop()
+  } else {
+    @earlier.clear()
+  }
+
   @latest = trial
-  @hoped_for = none
+  @intended = none
+}
+
+// Trying something never costs the reader their place, even if the trial is already in the chain.
+pub proof fn an_undo_takes_back_its_step(trail: Trail, here: Trial, there: Trial) {
+  require trail.latest == here and there != here
+  claim there_and_back(trail, there).latest == here
+  claim there_and_back(trail, there).earlier == trail.earlier
+}
+
+spec fn there_and_back(start: Trail, there: Trial) -> Trail {
+  var trail = start
+  trail.intend(:step(there))
+  trail.reach(there)
+  trail.intend(:undo)
+  if trail.way_back() is some(back) { trail.reach(back) }
+  trail
+}
+
+// The words on the button that takes back a step.
+pub fn undo_label(from: Trial, to: Trial) -> Str {
+  spec is_rescue = hold(from).votes_for_mercy() < 5 <= hold(to).votes_for_mercy()
+  claim result == if is_rescue { "Back to the sad ending" } else { "Undo" }
+
+  if not hold(from).acquits() and hold(to).acquits() { "Back to the sad ending" } else { "Undo" }
 }

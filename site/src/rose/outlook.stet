@@ -1,7 +1,6 @@
 // Where the reader is looking and whose story is open. They're one value, so they can't drift
 // apart.
-import ../court/hearing { hold }
-import ../court/trail { Trail }
+import ../court/trail { Move, Trail }
 import ../court/trial { Trial }
 import ./camera { Camera, Frame }
 import ./geometry { Circle, Point }
@@ -67,7 +66,7 @@ pub type Outlook {
   claim if @subject is some(subject) { @trail.latest == subject.trial }
 
 pub fn Outlook.new(goal: Goal, frame: Frame) -> Outlook {
-  claim result.told() == goal.subject()?.trial
+  claim result.told() == goal.subject()?.trial and result.way_back() is none
 
   var outlook = Outlook {
     frame,
@@ -84,21 +83,17 @@ pub fn Outlook.new(goal: Goal, frame: Frame) -> Outlook {
 // The trial whose story is open.
 pub fn Outlook.told(self) -> Trial? { @subject?.trial }
 
-// The sad ending that the reader has come from, if the open story is its rescue.
+// The story before the open one in the chain of steps.
 pub fn Outlook.way_back(self) -> Trial? {
-  claim if result is some(sad) {
-    @told() is some(happy) and hold(happy).acquits() and not hold(sad).acquits()
-  }
+  claim result == if @told() is none { none } else { @trail.earlier.last() }
+  claim result is none or result != @told()
 
-  claim @told() is none or result == @trail.way_back
-
-  if @subject is none { none } else { @trail.way_back }
+  if @subject is none { none } else { @trail.way_back() }
 }
 
-// Reaching the rescue that was chosen gives it a way back, which only another story takes away.
+// The trail hears of each story that opens, and closing one leaves it alone.
 spec fn Outlook.follows_on_from(self, before: Trail) -> Bool {
-  if @told() is none or @told() == before.latest { return identical(@trail, before) }
-  @way_back() == if @told() == before.hoped_for { before.latest } else { none }
+  if @told() is some(trial) { @trail.follows(before, trial) } else { identical(@trail, before) }
 }
 
 fn if_in_sight(subject: Subject?, camera: Camera, frame: Frame) -> Subject? {
@@ -123,14 +118,12 @@ pub fn Outlook.set_off(edit self, goal: Goal) {
   @phase = :gliding(goal)
 }
 
-pub fn Outlook.hope_for(edit self, rescue: Trial) {
-  claim if @told() is some(sad) and not hold(sad).acquits() and hold(rescue).acquits() {
-    @trail.hoped_for == rescue
-  }
-
+pub fn Outlook.intend(edit self, move: Move) {
+  claim @trail.intended == move
+  claim @trail.latest == (old @trail).latest and @trail.earlier == (old @trail).earlier
   claim identical(self, Outlook { ..old self, trail: @trail })
 
-  @trail.hope_for(rescue)
+  @trail.intend(move)
 }
 
 // This is one frame of a glide. It does nothing once something else has taken over.

@@ -1,3 +1,4 @@
+import ../court/cast { Weather }
 import ../court/trial { trial_count }
 import ./flight { Flight }
 import ./geometry { Bounds }
@@ -52,6 +53,7 @@ type Step =
   | fly(u8)
   | land
   | choose_rescue
+  | choose_weather(Weather)
   | go_back
   | open_other
   | show_all
@@ -73,10 +75,17 @@ fn Outlook.take_step(edit self, step: Step, rose: Glazing) {
     }
     :land => @arrive()
     :choose_rescue => if @told() == banished {
-      @hope_for(saved)
+      @intend(:step(saved))
       @set_off(:close_up(Subject(saved, rose)))
     }
-    :go_back => if @way_back() is some(sad) { @set_off(:close_up(Subject(sad, rose))) }
+    :choose_weather(weather) => if @told() is some(trial) and trial.weather != weather {
+      @intend(:step(Trial { ..trial, weather }))
+      @set_off(:close_up(Subject(Trial { ..trial, weather }, rose)))
+    }
+    :go_back => if @way_back() is some(earlier) {
+      @intend(:undo)
+      @set_off(:close_up(Subject(earlier, rose)))
+    }
     :open_other => @set_off(:close_up(Subject(Trial.numbered(93_012), rose)))
     :show_all => @set_off(:whole_window)
   }
@@ -84,18 +93,33 @@ fn Outlook.take_step(edit self, step: Step, rose: Glazing) {
 
 const window = Glazing()
 
-test "whatever interrupts a rescue, each story has its own scene and a true way back" (
+test "whatever interrupts a chain, each story has its own scene and a true way back" (
   steps: List<Step>,
 ) {
   var outlook = Outlook(:close_up(Subject(banished, window)), Screen.desk.frame)
-  var stories: List<Trial> = [banished], chosen_after = 0
+
+  // The model keeps the whole chain, and the chain as it will be if the last choice is reached.
+  var chain: List<Trial> = [banished], promised = List<Trial>()
   for step in [Step.choose_rescue] + steps + [Step.let_go, :land] {
-    if step is :choose_rescue and outlook.told() == banished { chosen_after = stories.size }
+    if outlook.told() is some(open) {
+      match step {
+        :choose_rescue if open == banished => promised = chain + [saved]
+        :choose_weather(weather) if weather != open.weather =>
+          promised = chain + [Trial { ..open, weather }]
+        :go_back if chain.size > 1 => promised = chain[..chain.size - 1]
+        else => {}
+      }
+    }
+
     outlook.take_step(step, window)
     trial = outlook.told() else continue
-    if stories.last() != trial { stories.push(trial) }
-    is_rescued = trial == saved and stories.size == chosen_after + 1
-    expect outlook.way_back() == if is_rescued { some(banished) } else { none }
+    if chain.last() != trial {
+      chain = if promised.last() == trial { promised } else { [trial] }
+      promised = []
+    }
+
+    expect outlook.trail.earlier + [trial] == chain
+    expect outlook.way_back() == chain[..chain.size - 1].last()
 
     (room, frame) = (window.shard_of(trial).room, outlook.frame)
     canvas = Bounds { left: 0.0, top: 0.0, right: frame.width, bottom: frame.height }
