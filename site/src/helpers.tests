@@ -17,6 +17,13 @@ pub fn open_window(address: Str = "/") -> BrowserTab {
 // Waits for any glide to end, and for every tile to be painted.
 pub fn settle() { wait(4s) }
 
+// Takes a step from the open story, by the what-if that has this label.
+pub fn choose(tab: BrowserTab, label: Str) {
+  tab.click("What if…")
+  tab.click(css(".what-if span", text: label))
+  settle()
+}
+
 pub fn frame_of(tab: BrowserTab) -> Frame {
   box = tab.bounding_box(css("canvas"))
   Frame { width: box.width, height: box.height }

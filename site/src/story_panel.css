@@ -34,6 +34,7 @@ p { margin: 0 }
 .ask { min-width: 13.5rem; border: 0; background: #1c349a; color: #fff4d6 }
 .ask:hover { background: #2a48c4 }
 .quiet { border: 1px solid var(--faint-ink); background: none; color: var(--ink) }
+.quiet[aria-pressed=true] { background: var(--ink); color: #fff4d6 }
 
 .changed { background: #ffd04d66 }
 del { margin-top: -0.45rem; color: var(--faint-ink); font-size: 0.85rem; line-height: 1.2 }
@@ -58,13 +59,22 @@ del { margin-top: -0.45rem; color: var(--faint-ink); font-size: 0.85rem; line-he
 @media (width < 60rem) {
   header { position: relative; flex-wrap: wrap }
   .outcome { flex-basis: 100%; padding-inline-end: 2.2rem }
+  .ask, .quiet { flex: auto; padding-inline: 0.5rem }
   .close { position: absolute; top: 0; right: -0.5rem }
   .ending { margin-top: 0 }
   .telling { font-size: 1rem }
 }
 
+/* The verdict shares its line with as many as five buttons. */
+@media (60rem <= width < 84rem) {
+  header { gap: 0.3rem }
+  .ask, .quiet { padding-inline: 0.45rem; font-size: 0.88rem }
+  .ask { min-width: 11rem }
+  .close { margin-inline: -0.2rem -0.6rem }
+}
+
 @media (60rem <= width < 72rem) {
-  h2 { font-size: 1.25rem }
+  h2 { margin: 0; font-size: 1.15rem; line-height: 1.05 }
   .serial { display: none }
 }
 

@@ -8,10 +8,16 @@ import ./court/trial { Trial }
 import ./jury_sheet { JuryButton }
 import ./rescues { Rescues }
 import ./visit
+import ./what_if { WhatIfs }
+
+// What the panel shows under the verdict.
+type Leaf = story | rescues | what_ifs
 
 pub view StoryPanel(trial: Trial) {
-  var is_asking = false
+  var leaf = Leaf.story
   live jury = hold(trial)
+
+  fn toggle(wanted: Leaf) { @leaf = if @leaf == wanted { :story } else { wanted } }
 
   <article class="light" class.home={@jury.acquits()} aria-label="The story of this trial">
     <header>
@@ -20,10 +26,13 @@ pub view StoryPanel(trial: Trial) {
         <span class="serial">"Trial {trial.number().zero_pad(5)}"</span>
       </div>
       if not @jury.acquits() {
-        <button class="ask" on.click={@is_asking = not @is_asking}>
-          if @is_asking { "Read the story again" } else { "What might have saved her?" }
+        <button class="ask" on.click={toggle(:rescues)}>
+          if @leaf is :rescues { "Read the story again" } else { "What might have saved her?" }
         </button>
       }
+      <button class="quiet" aria-pressed={@leaf is :what_ifs} on.click={toggle(:what_ifs)}>
+        "What if…"
+      </button>
       if visit.way_back is some(earlier) {
         <button class="quiet" on.click={visit.undo()}>{undo_label(earlier, trial)}</button>
       }
@@ -36,21 +45,25 @@ pub view StoryPanel(trial: Trial) {
         <Icon name={icons.x}/>
       </button>
     </header>
-    <p class="ending">{ending_of(@jury)}</p>
-    if @is_asking {
-      <Rescues trial={trial}/>
-    } else {
-      <ol class="acts">
-        for passage in story_of(trial) {
-          <Act
-            passage={passage}
-            title={trial.label(passage.act)}
-            was={(visit.way_back else trial).label(passage.act)}
-          />
-        }
-      </ol>
+    if @leaf is not :what_ifs { <p class="ending">{ending_of(@jury)}</p> }
+    match @leaf {
+      :story => <Acts trial={trial}/>
+      :rescues => <Rescues trial={trial}/>
+      :what_ifs => <WhatIfs trial={trial}/>
     }
   </article>
+}
+
+view Acts(trial: Trial) {
+  <ol class="acts">
+    for passage in story_of(trial) {
+      <Act
+        passage={passage}
+        title={trial.label(passage.act)}
+        was={(visit.way_back else trial).label(passage.act)}
+      />
+    }
+  </ol>
 }
 
 // `was` is the title that this act had in the story before this one in the chain.

@@ -27,6 +27,32 @@ pub fn Census.goes_home(self, trial: Trial) -> Bool {
   @votes(trial) >= majority
 }
 
+pub data WhatIf { trial: Trial, votes: Votes, goes_home: Bool }
+
+// How the trial would go with each of one factor's choices, including its own.
+pub fn Census.what_ifs(self, trial: Trial, factor: Factor) -> List<WhatIf> {
+  claim result.size == 10
+    and every choice in 0..10 { result[choice].trial.choice(factor) == choice }
+
+  // Each differs in just that one thing, apart from the trial's own.
+  claim every choice in 0..10 {
+    if choice == trial.choice(factor) {
+      result[choice].trial == trial
+    } else {
+      trial.distance_to(result[choice].trial) == 1
+    }
+  }
+
+  // None promises a vote or a verdict that its own story won't have.
+  claim every what_if in result {
+    what_if.votes == hold(what_if.trial).votes_for_mercy()
+      and what_if.goes_home == hold(what_if.trial).acquits()
+  }
+
+  trial.variations(factor)
+    .map(other => WhatIf { trial: other, votes: @votes(other), goes_home: @goes_home(other) })
+}
+
 // Every trial that differs from this one in just one thing, and ends with her going home.
 pub fn Census.rescues(self, trial: Trial) -> List<Trial> {
   claim every other in result { trial.distance_to(other) == 1 and @goes_home(other) }

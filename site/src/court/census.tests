@@ -54,3 +54,8 @@ test "each trial has as many rescues as there are winning changes to one digit" 
 
   expect hopeless == 21_473
 }
+
+test "no what-if of a hopeless trial has more than one vote" {
+  what_ifs = Factor.all.flat_map(factor => every_trial.what_ifs(Trial.numbered(63_568), factor))
+  expect what_ifs.map(what_if => what_if.votes).max() == 1
+}

@@ -107,7 +107,7 @@ pub fn Trial.first_difference(self, other: Trial) -> Factor {
 }
 
 // The trials that are like this one in all but the given factor. That includes this one.
-fn Trial.variations(self, factor: Factor) -> List<Trial> {
+pub fn Trial.variations(self, factor: Factor) -> List<Trial> {
   claim result.size == 10 and every choice in 0..10 { result[choice] == @changed(factor, choice) }
 
   List.filled_by(10, choice => @changed(factor, choice))
