@@ -45,6 +45,18 @@ pub fn pixel_over(tab: BrowserTab, goes_home: Bool, row: F64 = 250.0) -> (Point,
   panic("the row has no such shard")
 }
 
+// Where a trial's shard is, while all of the window shows.
+pub fn pixel_of(tab: BrowserTab, trial: Trial) -> Point {
+  Camera {}.pixel_of(Glazing().shard_of(trial).room.center, frame_of(tab))
+}
+
+pub fn click_at(tab: BrowserTab, pixel: Point) {
+  tab.point_at(css("canvas"), pixel.x, pixel.y)
+  tab.pointer_down()
+  tab.pointer_up()
+  settle()
+}
+
 // Spreads two fingers about a pixel. A test's wheel can only turn over the middle of the canvas.
 pub fn pinch(tab: BrowserTab, pixel: Point, growth: F64) {
   canvas = css("canvas")

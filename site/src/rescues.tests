@@ -82,6 +82,12 @@ test "the window admits it when no single change would have helped" {
   tab.click(css(".rescue"))
   settle()
   expect tab.has_text(css("article h2"), "She goes home") and tab.count(css(".changed")) == 2
+  expect tab.texts(css(".serial")) == ["Trial 05568"]
+  expect tab.texts(css(".changed h3")) == ["The Abbess", "The tax collector"]
+  expect tab.texts(css(".different h3")) == ["She eats the evidence"]
+  tab.click("Back to the sad ending")
+  settle()
+  expect tab.texts(css(".serial")) == ["Trial 63568"]
 }
 
 test "a rescue that lies outside the filter is lit all the same" {

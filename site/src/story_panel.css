@@ -36,8 +36,32 @@ p { margin: 0 }
 .quiet { border: 1px solid var(--faint-ink); background: none; color: var(--ink) }
 .quiet[aria-pressed=true] { background: var(--ink); color: #fff4d6 }
 
+.turned-votes { margin-block: -0.4rem -0.15rem; font-size: 0.92rem; line-height: 1.25 }
+.won { color: var(--affection) }
+.lost { color: var(--grudge) }
+
 .changed { background: #ffd04d66 }
-del { margin-top: -0.45rem; color: var(--faint-ink); font-size: 0.85rem; line-height: 1.2 }
+.different { background: #8f173014 }
+
+details { margin: -0.3rem 0 0; padding: 0; border: 0; font-size: 0.85rem; line-height: 1.2 }
+summary {
+  gap: 0.4rem;
+  min-height: 0;
+  margin: -0.25rem 0;
+  padding: 0.25rem 0;
+  color: var(--faint-ink);
+  font-weight: 400;
+}
+summary:hover { color: var(--ink) }
+.different summary { color: #8f1730; font-style: italic }
+blockquote {
+  margin: 0.25rem 0 0;
+  padding: 0 0 0 0.4rem;
+  border-inline-start: 2px solid #c9b68c;
+  color: var(--faint-ink);
+  font-style: italic;
+}
+
 .telling { font-size: 0.92rem; line-height: 1.27 }
 .effects { margin-top: auto; color: var(--faint-ink); font-size: 0.8rem; line-height: 1.25 }
 .effect::first-letter { text-transform: uppercase }
@@ -55,13 +79,25 @@ del { margin-top: -0.45rem; color: var(--faint-ink); font-size: 0.85rem; line-he
 }
 .hands .merciful { background: #ffc425 }
 .hands span { margin-inline-start: 0.25rem }
+.hands em { color: #8f1730 }
+
+/* These columns are too narrow for the hands and both counts on one line. */
+@media (45rem <= width < 80rem) {
+  .compared .hands { flex-wrap: wrap }
+  .compared .hands span { flex-basis: 100%; margin: 0; line-height: 1.2 }
+}
+
+@media (pointer: coarse) {
+  summary { margin-block: -0.45rem; padding-block: 0.7rem }
+}
 
 @media (width < 60rem) {
   header { position: relative; flex-wrap: wrap }
   .outcome { flex-basis: 100%; padding-inline-end: 2.2rem }
   .ask, .quiet { flex: auto; padding-inline: 0.5rem }
   .close { position: absolute; top: 0; right: -0.5rem }
-  .ending { margin-top: 0 }
+  .ending, .turned-votes { margin-block: 0 }
+  details { font-size: 0.92rem }
   .telling { font-size: 1rem }
 }
 

@@ -1,8 +1,9 @@
 // The story that's written beneath a scene.
 import icons { Icon }
+import ./court/comparison { Comparison, Contrast, Mark }
 import ./court/hearing { hold }
-import ./court/jury { Juror, Jury }
-import ./court/story { Effect, Passage, ending_of, name_jurors, story_of, verdict_of }
+import ./court/jury { Juror, Jury, Votes }
+import ./court/story { Effect, Passage, ending_of, list_names, name_jurors, story_of, verdict_of }
 import ./court/trail { undo_label }
 import ./court/trial { Trial }
 import ./jury_sheet { JuryButton }
@@ -17,7 +18,9 @@ pub view StoryPanel(trial: Trial) {
   var leaf = Leaf.story
   live jury = hold(trial)
 
-  fn toggle(wanted: Leaf) { @leaf = if @leaf == wanted { :story } else { wanted } }
+  fn toggle(wanted: Leaf) {
+    @leaf = if @leaf == wanted { :story } else { wanted }
+  }
 
   <article class="light" class.home={@jury.acquits()} aria-label="The story of this trial">
     <header>
@@ -55,29 +58,58 @@ pub view StoryPanel(trial: Trial) {
 }
 
 view Acts(trial: Trial) {
-  <ol class="acts">
-    for passage in story_of(trial) {
+  if visit.comparison is some(compared) { <TurnedVotes compared={compared}/> }
+  <ol class="acts" class.compared={visit.comparison is not none}>
+    for at, passage in story_of(trial) {
       <Act
         passage={passage}
         title={trial.label(passage.act)}
-        was={(visit.way_back else trial).label(passage.act)}
+        contrast={visit.comparison.map(compared => compared.acts[at])}
       />
     }
   </ol>
 }
 
-// `was` is the title that this act had in the story before this one in the chain.
-view Act(passage: Passage, title: Str, was: Str) {
-  <li class.changed={was != title}>
+view TurnedVotes(compared: Comparison) {
+  <p class="turned-votes">
+    if compared.won.is_empty() and compared.lost.is_empty() {
+      <b>"No vote changed."</b>
+    } else {
+      <b class="won">"Votes won:"</b> " {list_names(compared.won)}. "
+      <b class="lost">"Lost:"</b> " {list_names(compared.lost)}."
+    }
+  </p>
+}
+
+view Act(passage: Passage, title: Str, contrast: Contrast?) {
+  live mark = contrast?.mark
+
+  <li class.changed={@mark == Mark.changed} class.different={@mark == Mark.went_differently}>
     <h3>{title}</h3>
-    if was != title { <del>{was}</del> }
+    if contrast is some(marked) and @mark is not none { <OldAct contrast={marked}/> }
     <p class="telling">{passage.event.telling}</p>
     <div class="effects">
       for at, effect in passage.effects() key at { <EffectLine effect={effect}/> }
       if passage.effects().is_empty() { <p class="effect">"Nobody is moved."</p> }
     </div>
-    <Hands jury={passage.after}/>
+    <Hands jury={passage.after} old_count={contrast?.old_count}/>
   </li>
+}
+
+// An act's mark, which unfolds into the words that the act had before.
+view OldAct(contrast: Contrast) {
+  <details>
+    <summary title="This act’s old words">
+      if contrast.mark == Mark.changed {
+        <del>{contrast.old_title}</del>
+      } else {
+        "Went differently"
+      }
+    </summary>
+    <blockquote>
+      <b>"Last time: "</b><span class="old-words">{contrast.old_event.telling}</span>
+    </blockquote>
+  </details>
 }
 
 view EffectLine(effect: Effect) {
@@ -90,9 +122,12 @@ view EffectLine(effect: Effect) {
 }
 
 // How the jury would vote if the trial stopped here.
-view Hands(jury: Jury) {
+view Hands(jury: Jury, old_count: Votes?) {
   <p class="hands">
     for juror in Juror.all { <i class.merciful={jury.heart(juror).is_merciful()}></i> }
-    <span>"{jury.votes_for_mercy()} for her"</span>
+    <span>
+      "{jury.votes_for_mercy()} for her"
+      if old_count is some(count) { ", " <em>"was {count}"</em> }
+    </span>
   </p>
 }

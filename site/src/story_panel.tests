@@ -1,5 +1,5 @@
-import test_tabs { css, wait }
-import ./helpers { open_window, pixel_over, settle, sky_of }
+import test_tabs { BrowserTab, css, wait }
+import ./helpers { choose, click_at, open_window, pixel_of, pixel_over, settle, sky_of }
 
 with test_tabs
 
@@ -8,10 +8,7 @@ test "clicking a shard opens its own story, under a sky of its verdict's color" 
   tab = open_window()
   goes_home = each(true, false)
   (pixel, trial) = pixel_over(tab, goes_home)
-  tab.point_at(css("canvas"), pixel.x, pixel.y)
-  tab.pointer_down()
-  tab.pointer_up()
-  settle()
+  click_at(tab, pixel)
   expect tab.texts(css(".serial")) == ["Trial {trial.number().zero_pad(5)}"]
   expect tab.has_text(
     css("article h2"),
@@ -145,4 +142,109 @@ test "the story shows each act, whom it moved, and how the vote then stood" {
   expect tab.texts(css(".hands"))
     == ["2 for her", "3 for her", "1 for her", "4 for her", "8 for her"]
   expect tab.count(css(".hands .merciful")) == 2 + 3 + 1 + 4 + 8
+}
+
+const back = "Back to the sad ending"
+
+fn expect_no_comparison(tab: BrowserTab) {
+  expect tab.count(css(".telling")) == 5
+  expect tab.count(css(".changed, .different, details, .turned-votes, .hands em")) == 0
+  expect not tab.is_visible(back) and not tab.is_visible("Undo")
+}
+
+fn expect_saved_by_fog(tab: BrowserTab) {
+  expect tab.texts(css(".serial")) == ["Trial 93022"]
+  expect tab.texts(css(".changed :is(h3, del)")) == ["Fog", "Sunshine"]
+  expect tab.texts(css(".different :is(h3, summary)")) == ["She bolts", "Went differently"]
+  expect tab.texts(css(".hands")) == [
+    "1 for her, was 2", "1 for her, was 2", "1 for her, was 2", "2 for her, was 5",
+    "8 for her, was 1",
+  ]
+  expect tab.texts(css(".turned-votes"))
+    == ["Votes won: Thibaut, Raoul, Jehanne, Anseau, Berthe, Mahaut and Guillot. Lost: nobody."]
+  expect tab.is_visible(back) and not tab.is_visible("Undo")
+}
+
+test "a what-if and a rescue are compared alike, and each mark opens its old words" {
+  set_time_limit(120s)
+  tab = open_window("/?trial=93002")
+  if each(true, false) {
+    choose(tab, "Fog")
+  } else {
+    tab.click("What might have saved her?")
+    tab.click(css(".rescue", text: "Fog"))
+    settle()
+  }
+
+  expect_saved_by_fog(tab)
+  expect tab.texts(css(".old-words")) == []
+  tab.tap(css(".changed summary"))
+  tab.press_in(css(".different summary"), "enter")
+  old_words = tab.texts(css(".old-words"))
+  expect old_words.size == 2 and old_words[0].starts_with("The morning is fair")
+  expect old_words[1].starts_with("Mirabelle bolts, by way of the jury’s bench.")
+  expect tab.texts(css(".different .telling"))[0].starts_with("Mirabelle bolts into the fog")
+}
+
+test "each undo brings back the comparison before, even through a resize" {
+  set_time_limit(180s)
+  tab = open_window("/?trial=93002")
+  choose(tab, "Fog")
+  choose(tab, "The Inquisitor")
+  expect tab.texts(css(".outcome > *")) == ["She is banished, 7 votes to 2", "Trial 63022"]
+  expect tab.texts(css(".changed h3")) == ["The Inquisitor"]
+  expect tab.texts(css(".different h3")) == ["The priest", "The friar"]
+  expect tab.count(css("summary")) == 3 and tab.texts(css(".hands"))[4] == "2 for her, was 8"
+  expect tab.texts(css(".turned-votes"))
+    == ["Votes won: nobody. Lost: Thibaut, Raoul, Jehanne, Anseau, Berthe and Mahaut."]
+
+  tab.click("Undo")
+  wait(500ms)
+  expect tab.count(css("article")) == 0
+  tab.resize(1366, 680)
+  settle()
+  expect_saved_by_fog(tab)
+
+  tab.click(back)
+  settle()
+  expect tab.texts(css(".serial")) == ["Trial 93002"]
+  expect_no_comparison(tab)
+}
+
+test "a comparison outlasts closing its story, but not opening another" {
+  set_time_limit(180s)
+  tab = open_window("/?trial=00343")
+  tab.set_reduced_motion(true)
+  shard = pixel_of(tab, Trial.numbered(843))
+  choose(tab, "She has piglets")
+
+  // The first click reopens this story, and the second opens another.
+  for next in [shard, pixel_over(tab, true).0] {
+    expect tab.texts(css(".serial")) == ["Trial 00843"]
+    expect tab.texts(css(".different :is(h3, .hands)")) == ["The herbwife", "4 for her"]
+    expect tab.texts(css(".turned-votes"))
+      == ["Votes won: Thibaut, Jehanne and Mahaut. Lost: nobody."]
+    tab.press("escape")
+    settle()
+    expect tab.count(css("article")) == 0
+    click_at(tab, next)
+  }
+
+  tab.press("escape")
+  settle()
+  click_at(tab, shard)
+  expect tab.texts(css(".serial")) == ["Trial 00843"]
+  expect_no_comparison(tab)
+}
+
+test "a step that keeps the count says whether any vote changed" {
+  set_time_limit(120s)
+  (start, choice, end, votes) = each(
+    ("02925", "The grandmother", "02921", "Votes won: Berthe. Lost: Jehanne."),
+    ("63568", "The fool", "63567", "No vote changed."),
+  )
+  tab = open_window("/?trial={start}")
+  choose(tab, choice)
+  expect tab.texts(css(".serial")) == ["Trial {end}"] and tab.texts(css(".turned-votes")) == [votes]
+  expect tab.count(css(".different")) == 0 and tab.is_visible("Undo")
 }

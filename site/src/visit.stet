@@ -28,6 +28,7 @@ pub live camera = @outlook.camera
 pub live is_gliding = @outlook.phase is :gliding(_)
 pub live told = @outlook.told()
 pub live way_back = @outlook.way_back()
+pub live comparison = @outlook.comparison()
 
 task follow_in_address {
   restart on @told

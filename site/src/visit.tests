@@ -1,5 +1,5 @@
 import test_tabs { BrowserTab, css, wait }
-import ./helpers { glow_at, open_window, pinch }
+import ./helpers { choose, click_at, glow_at, open_window, pinch, pixel_of }
 import ./rose/geometry { Circle }
 import ./rose/reading { close_up, reading_spot }
 
@@ -54,6 +54,24 @@ test "the way back is still there if the glide along it is cut short" {
   tab.click(back)
   helpers.settle()
   expect tab.texts(css(".serial")) == ["Trial 93002"]
+}
+
+// Abandons the glide that has just begun, and goes to the trial by way of the whole window.
+fn go_by_hand(tab: BrowserTab, number: Int) {
+  tab.press_in(css("canvas"), "0")
+  expect tab.count(css("article")) == 0
+  click_at(tab, pixel_of(tab, Trial.numbered(number)))
+  expect tab.texts(css(".serial")) == ["Trial {number}"]
+}
+
+test "a step and an undo both count when they're finished by hand" {
+  set_time_limit(180s)
+  tab = start_rescue()
+  go_by_hand(tab, 93_022)
+  choose(tab, "The Inquisitor")
+  tab.click("Undo")
+  go_by_hand(tab, 93_022)
+  expect tab.texts(css(".changed del")) == ["Sunshine"] and tab.is_visible(back)
 }
 
 // Pointing at any shard but the open one brings up a caption, and stone is dark.

@@ -85,7 +85,7 @@ pub fn name_jurors(jurors: [Juror]) -> Text {
   if others.size <= 3 { "all but {list_names(others)}" } else { list_names(jurors) }
 }
 
-fn list_names(jurors: [Juror]) -> Text {
+pub fn list_names(jurors: [Juror]) -> Text {
   last = jurors.last() else return "nobody"
   if jurors.size == 1 { return last.label }
   "{jurors[..jurors.size - 1].map(juror => juror.label).join(", ")} and {last.label}"

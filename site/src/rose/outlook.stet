@@ -1,5 +1,6 @@
 // Where the reader is looking and whose story is open. They're one value, so they can't drift
 // apart.
+import ../court/comparison { Comparison, compare }
 import ../court/trail { Move, Trail }
 import ../court/trial { Trial }
 import ./camera { Camera, Frame }
@@ -89,6 +90,16 @@ pub fn Outlook.way_back(self) -> Trial? {
   claim result is none or result != @told()
 
   if @subject is none { none } else { @trail.way_back() }
+}
+
+// The open story is compared with the one that going back leads to, and never with any other.
+pub fn Outlook.comparison(self) -> Comparison? {
+  claim (result is none) == (@way_back() is none)
+  claim if @way_back() is some(earlier) and @told() is some(trial) {
+    result == compare(earlier, trial)
+  }
+
+  compare(try @way_back(), try @told())
 }
 
 // The trail hears of each story that opens, and closing one leaves it alone.
