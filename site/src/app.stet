@@ -1,6 +1,5 @@
-import ./court/jury { Jury }
 import ./filters { Count, Filters, Veins }
-import ./jury_sheet { JuryButton }
+import ./jury_sheet { MeetTheJury }
 import ./stage { Stage }
 import ./story_panel { StoryPanel }
 import ./visit
@@ -28,7 +27,7 @@ view Page() {
     <aside>
       <div class="invitations">
         <button class="primary" on.click={visit.open_at_random()}>"Hear a trial"</button>
-        <JuryButton label="Meet the jury" title="The jury at dawn" jury={Jury.at_dawn()}/>
+        <MeetTheJury/>
       </div>
       <Count/>
       <Filters/>

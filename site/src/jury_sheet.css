@@ -1,20 +1,57 @@
 .sheet-of-hearts {
   width: 60rem;
   max-width: calc(100vw - 1.5rem);
+  max-height: calc(100dvh - 1.5rem);
+  padding: 0.9rem 1.2rem;
   background: #f1e6cc;
   color: var(--ink);
 }
 
-header { display: flex; align-items: center; justify-content: space-between }
+header { display: flex; align-items: center; justify-content: space-between; margin: 0 }
 h2 { margin: 0; font-size: 1.6rem; font-weight: 400 }
 h3 { margin: 0; font-size: 1.05rem }
 p { margin: 0; color: inherit }
+.rule { margin-top: 0.4rem; font-size: 0.92rem; line-height: 1.25 }
+
+/* The moments stay in reach while the villagers scroll under them. */
+.moments {
+  position: sticky;
+  top: -0.9rem;
+  z-index: 1;
+  display: grid;
+  grid-template-columns: repeat(6, auto);
+  gap: 0;
+  margin: 0.6rem 0 0;
+  background: #f1e6cc;
+  box-shadow: inset 0 -1px #c9b68c;
+}
+.moments :global([role=tab]) {
+  justify-content: center;
+  padding-inline: 0.2rem;
+  color: var(--faint-ink);
+  line-height: 1.05;
+  white-space: normal;
+  scroll-margin: 0;
+}
+.moments :global([aria-selected=true]) { background: #8f173014; color: #8f1730 }
+.moment { display: block; margin: 0; padding: 0 }
+
+.room {
+  display: grid;
+  grid-template-columns: 15rem 1fr;
+  align-items: center;
+  padding-top: 0.6rem;
+  line-height: 1.25;
+}
+.mood { font-size: 1.1rem }
+.totals { display: flex; gap: 0.8rem; font-size: 0.92rem; white-space: nowrap }
+.why { grid-area: 1 / 2 / 3; color: var(--faint-ink); font-size: 0.92rem; font-style: italic }
 
 ul {
   display: grid;
-  grid-template-columns: repeat(auto-fill, minmax(17rem, 1fr));
+  grid-template-columns: repeat(auto-fill, minmax(min(18.5rem, 100%), 1fr));
   gap: 0.5rem;
-  margin: 0.9rem 0 0;
+  margin: 0.6rem 0 0;
   padding: 0;
   list-style: none;
 }
@@ -23,7 +60,7 @@ li {
   gap: 0.7rem;
   align-items: center;
   margin: 0;
-  padding: 0.5rem 0.6rem;
+  padding: 0.4rem 0.6rem;
   border: 1px solid #c9b68c;
 }
 li.merciful { background: #ffd04d55 }
@@ -46,7 +83,22 @@ svg {
   height: 0.55rem;
   background: repeating-linear-gradient(90deg, currentColor 0 7px, transparent 7px 8px);
 }
+.feeling em {
+  padding-inline: 0.3rem;
+  border-radius: 0.6rem;
+  box-shadow: inset 0 0 0 1px;
+  font-size: 0.78rem;
+  font-style: normal;
+}
 .hunger { color: var(--hunger) }
 .grudge { color: var(--grudge) }
 .affection { color: var(--affection) }
 .vote { font-size: 0.88rem; font-weight: 700 }
+
+@media (width < 45rem) {
+  h2 { font-size: 1.35rem }
+  .moments { grid-template-columns: repeat(3, 1fr) }
+  .moments :global([role=tab]) { font-size: 0.92rem }
+  .room { display: block }
+  .why { margin-top: 0.25rem }
+}

@@ -6,7 +6,7 @@ import ./court/jury { Juror, Jury, Votes }
 import ./court/story { Effect, Passage, ending_of, list_names, name_jurors, story_of, verdict_of }
 import ./court/trail { undo_label }
 import ./court/trial { Trial }
-import ./jury_sheet { JuryButton }
+import ./jury_sheet { TheirHearts }
 import ./rescues { Rescues }
 import ./visit
 import ./what_if { WhatIfs }
@@ -39,7 +39,7 @@ pub view StoryPanel(trial: Trial) {
       if visit.way_back is some(earlier) {
         <button class="quiet" on.click={visit.undo()}>{undo_label(earlier, trial)}</button>
       }
-      <JuryButton class="quiet" label="Their hearts" title="The jury at the vote" jury={@jury}/>
+      <TheirHearts class="quiet" trial={trial}/>
       <button
         class="ghost icon close"
         aria-label="Back to the whole window"

@@ -166,11 +166,19 @@ pub fn Jury.acquits(self) -> Bool {
   @votes_for_mercy() >= majority
 }
 
+pub fn Jury.total(self, feeling: Feeling) -> Int {
+  claim result == Juror.all.sum(juror => @heart(juror).strength(feeling))
+
+  @hearts.sum(heart => heart.strength(feeling))
+}
+
 // The feeling that's strongest in the room as a whole. A tie goes to grudge, and then to hunger.
 pub fn Jury.mood(self) -> Feeling {
-  hunger = @hearts.sum(heart => heart.hunger)
-  grudge = @hearts.sum(heart => heart.grudge)
-  affection = @hearts.sum(heart => heart.affection)
+  claim every other: Feeling { @total(other) <= @total(result) }
+  claim result is :grudge or @total(:grudge) < @total(result)
+  claim result is not :affection or @total(:hunger) < @total(result)
+
+  (hunger, grudge, affection) = (@total(:hunger), @total(:grudge), @total(:affection))
   if grudge >= max(hunger, affection) { return :grudge }
   if hunger >= affection { :hunger } else { :affection }
 }
