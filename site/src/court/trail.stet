@@ -59,19 +59,18 @@ pub fn Trail.reach(edit self, trial: Trial) {
 }
 
 // Trying something never costs the reader their place, even if the trial is already in the chain.
-pub proof fn an_undo_takes_back_its_step(trail: Trail, here: Trial, there: Trial) {
-  require trail.latest == here and there != here
-  claim there_and_back(trail, there).latest == here
-  claim there_and_back(trail, there).earlier == trail.earlier
-}
-
-spec fn there_and_back(start: Trail, there: Trial) -> Trail {
-  var trail = start
-  trail.intend(:step(there))
-  trail.reach(there)
-  trail.intend(:undo)
-  if trail.way_back() is some(back) { trail.reach(back) }
-  trail
+pub proof fn an_undo_takes_back_its_step(
+  here: Trial,
+  there: Trial,
+  start: Trail,
+  stepped: Trail,
+  undone: Trail,
+) {
+  require start.latest == here and start.intended == Move.step(there) and there != here
+  require stepped.follows(start, there)
+  require undone.follows(Trail { ..stepped, intended: Move.undo }, here)
+  claim stepped.way_back() == here
+  claim undone.latest == here and undone.earlier == start.earlier
 }
 
 // The words on the button that takes back a step.
