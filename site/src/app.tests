@@ -153,6 +153,57 @@ test "at any width, the longest stories show in full beneath the whole of their 
   }
 }
 
+// Tabs to a control and presses it. Each control on the way has to be in sight.
+fn press_by_keys(tab: BrowserTab, target: Str, window_height: Int, key: Str = "tab") {
+  while not tab.is_focused(target) {
+    tab.press(key)
+    expect tab.count(css("article :focus")) == 1
+    (control, canvas) = (tab.bounding_box(css(":focus")), tab.bounding_box(css("canvas")))
+    ceiling = if canvas.x == 0.0 {
+      canvas.y + canvas.height
+    } else {
+      tab.bounding_box(css("#story")).y
+    }
+
+    expect ceiling < control.y + control.height / 2.0 < F64(window_height)
+  }
+
+  tab.press("enter")
+  wait(1s)
+  for part in ["html", "article"] { expect not tab.overflows_horizontally(css(part)) }
+}
+
+test "on four screens, a what-if can be tried, compared and undone by the keyboard alone" {
+  set_time_limit(400s)
+  (width, height) = each((390, 800), (1024, 768), (1366, 680), (1440, 900))
+  tab = open_window("/?trial=93002")
+  tab.set_reduced_motion(true)
+  tab.resize(width, height)
+  tab.focus("What if…")
+  for choice in ["Fog", "She eats the evidence"] {
+    for target in ["What if…", css(".what-if", showing: choice)] {
+      press_by_keys(tab, target, height)
+      expect shows_foot_of_scene(tab) and (width > 390 or begins_beneath_scene(tab))
+    }
+  }
+
+  press_by_keys(tab, css(".changed summary"), height)
+  expect tab.texts(css(".old-words"))[0].starts_with("Mirabelle bolts into the fog")
+
+  // This story has every button, and its verdict still takes one line.
+  expect tab.count(css("article header button")) == 5
+  expect tab.bounding_box(css("article h2")).height < 35.0
+
+  press_by_keys(tab, "Undo", height, key: "shift+tab")
+  press_by_keys(tab, "Back to the sad ending", height)
+  expect tab.address() == "/?trial=93002"
+
+  press_by_keys(tab, "Their hearts", height)
+  expect not tab.overflows_horizontally(css("dialog"))
+  last = tab.bounding_box(css("dialog li:last-child"))
+  expect width == 390 or last.y + last.height < F64(height)
+}
+
 test "no run of random clicks and keys breaks the page" {
   set_time_limit(180s)
   open_window().run_random_steps(40)
