@@ -47,8 +47,9 @@ details { margin: -0.3rem 0 0; padding: 0; border: 0; font-size: 0.85rem; line-h
 summary {
   gap: 0.4rem;
   min-height: 0;
-  margin: -0.25rem 0;
-  padding: 0.25rem 0;
+  margin: -0.25rem -0.5rem;
+  padding: 0.25rem 0.5rem;
+  outline-offset: -0.25rem;
   color: var(--faint-ink);
   font-weight: 400;
 }
@@ -88,7 +89,7 @@ blockquote {
 }
 
 @media (pointer: coarse) {
-  summary { margin-block: -0.45rem; padding-block: 0.7rem }
+  summary { margin-block: -0.45rem; padding-block: 0.7rem; outline-offset: -0.5rem }
 }
 
 @media (width < 60rem) {

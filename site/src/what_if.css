@@ -18,7 +18,7 @@ p { margin: 0 }
 }
 .what-if span, .own span { flex: 1 }
 
-.what-if { cursor: pointer; outline-offset: -1px }
+.what-if { cursor: pointer; outline-color: var(--ink); outline-offset: -1px }
 .what-if b { color: var(--grudge) }
 .what-if:hover { background: #1c349a22 }
 .home { background: linear-gradient(#ffe184, #f8c84c) }
