@@ -14,14 +14,15 @@ It's written in Stet, whose pages are experimental. It has only been tried in Ch
 - **Click a shard,** or scroll, pinch and drag until it becomes a scene with its story beneath. With the window focused, the arrows move it, `+` and `-` zoom on the nearest shard, and Enter opens that one. Escape shows the whole window again.
 - **Filter** by any of the five factors, and the other glass dims. Each bar is the share of trials in which she goes home, given the other filters. "Hear a trial" opens a lit one at random, and "Veins of mercy" gives away six of the causes.
 - **Ask "What might have saved her?"** under a sad ending, and glide to any of the answers.
-- **"Their hearts"** shows why each villager voted as they did.
+- **Ask "What if…"** under any story, to change one thing and see what went differently.
+- **"Their hearts"** shows why each villager voted as they did, act by act.
 - The address names the open trial, so it can be sent to a friend.
 
 Each great petal is a judge, and each of its ten openings a witness. In an opening, antics run along the glass and weathers across it, and the ten shards where two meet are the advocates. Lighter glass means more votes for mercy. The red flowers and the picture at the hub are only ornament.
 
 ## Experimenting on a trial
 
-- **"What if…"** is under every story. It lists each factor's ten choices, marks the trial's own, and gives the votes for mercy with just one of the other 45 in its place. The filter has no part in it.
+- **"What if…"** is under every story. It lists each factor's ten choices, marks the trial's own, and gives the votes for mercy with just one of the other 45 in its place. A house marks those that send her home. The filter has no part in it.
 - **Steps form a chain,** of any length. A what-if, a rescue and the nearest mercy are each a step, even to a trial that's already in the chain. "Undo" goes back one, and reads "Back to the sad ending" where that step led from a banishment to an acquittal.
 - **A step or an undo counts when its story opens,** by the glide or by hand after an interruption. Only the one that was chosen last is waited for. Any other story ends the chain, even in passing, and so does a reload. Closing and reopening the same story doesn't.
 - **A story is compared with the one before it** in the chain. Each changed choice is marked, and any other act whose event differs, if only in its words, is marked "Went differently". Either mark opens the old act's words. A count that differs also gives the old one, and a line names the votes that were won and lost.
@@ -39,8 +40,11 @@ Each great petal is a judge, and each of its ten openings a witness. In an openi
 | Each scene shows its own trial. | Its layers are its trial's weather, cast, antic, votes and verdict, and no other's. | That each of the fifty choices' layers has its own figure. Twelve scenes' robes, ground, sky, votes and Perrine are read back from the canvas. |
 | A filter lights the trials that match, and counts them truly. | A trial is allowed just when it matches a pick in each factor that has any, and some trial always does. The count and the figures behind each bar are exact. A share reads 0% or 100% only when it's just that, and "<1%" or ">99%" when it would only round to that. Any other is rounded to the nearest. | That the page shows those figures, the lengths of all fifty bars under one filter, and the dimming. |
 | A rescue differs in just one thing, and the window admits it when there's none. | The rescues are exactly the trials that differ in one thing and send her home, so there are none only when no single change helps. The "nearest mercy" is an acquittal that takes the fewest changes. | That none is listed twice, for every banishment. That the page lists them, glides to them, and shows the admission: for five rescues, one, and none with mercy two or three changes away. |
-| A story belongs to the scene above it. | A glide to anywhere else closes the story. It opens its own on arrival, with the camera worked out for the canvas's size at that moment. A resize keeps the open story and frames it afresh. During a gesture or a glide, every move checks that the scene is still on the canvas, and no story stays open that fails the check. When a gesture is settled, the scene's middle is clear of the room that's kept for its story, or a glide sets off to center it. Zooming near enough by a key always opens a story, and so does a gesture that's aimed at a shard whose scene is in sight. | The geometry behind those checks and cameras: all 100,000 scenes are framed on four screens, and generated steps interrupt a rescue. That the page passes on each resize and gesture, and finishes each glide. That two of the longest stories fit beneath their whole scenes, at eleven widths. That a phone scrolls to the story, for four ways of reaching it. That a click opens the trial in the caption. |
-| "Back to the sad ending" leads to where the reader came from. | It's only offered under an acquittal, and leads to a banishment that was the last other story open. It's there once the chosen rescue is reached, by a glide or by hand, and only another story takes it away. | That the button is drawn and goes there, after a resize, a filter, a hidden tab, a canceled touch or a key has interrupted a glide. |
+| A story belongs to the scene above it. | A glide to anywhere else closes the story. It opens its own on arrival, with the camera worked out for the canvas's size at that moment. A resize keeps the open story and frames it afresh. During a gesture or a glide, every move checks that the scene is still on the canvas, and no story stays open that fails the check. When a gesture is settled, the scene's middle is clear of the room that's kept for its story, or a glide sets off to center it. Zooming near enough by a key always opens a story, and so does a gesture that's aimed at a shard whose scene is in sight. | The geometry behind those checks and cameras: all 100,000 scenes are framed on four screens, and generated gestures interrupt a chain of steps. That the page passes on each resize and gesture, and finishes each glide. That two of the longest stories fit beneath their whole scenes, at eleven widths, when they have no comparison. That a what-if can be tried and undone by keyboard on four screens, with the scene showing. That a phone scrolls to the story, for four ways of reaching it. That a click opens the trial in the caption. |
+| A what-if differs in just one thing, and its votes are those found on arrival. | Each factor has its ten choices in order. One is the trial itself, and the others differ from it in just that factor. Each has the votes and the verdict of its own simulation. | That the page lists them in the filters' order, marks those that send her home, and glides to the one that's chosen, with or without a filter. |
+| Going back leads to where the reader came from. | When the chosen step's story opens, the chain grows by the story that was left. When an undo's opens, it shrinks by one. The same story changes nothing, any other ends the chain, and nothing else touches it. A step and its undo leave the chain as it was. The button's words are "Back to the sad ending" just for a step from a banishment to an acquittal. | That the buttons are drawn, ask for the right step and go there, after a resize, a filter, a hidden tab, a canceled touch or a key has interrupted a glide. That a reload ends the chain. A chain through all 100,000 trials is undone, though not on the page. |
+| A comparison is true and complete. | A story has one just when it has a way back, and it's with that trial. An act is marked as changed just when its choice differs, and otherwise as going differently just when its event does. The old words and counts are the earlier story's, and a count is given just when it differs. The villagers who are won and lost are exactly those whose final votes differ, and no verdict turns with nobody named. | That the page shows those marks, words, counts and names, for six steps and after undoing. |
+| The hearts and mood at each moment are those that the simulation used. | The six moments are dawn and the jury as each act left it, and the last is the one that voted. Each change is measured from the moment before. A total is the sum of the nine, and the mood is the greatest, with its rule for ties. The moods before the speech and the antic are the ones that chose those events. | That the sheet shows them, at some moments of four trials. |
 
 The proofs cover calls that return, and don't rule out a panic. That a share has no more acquittals than trials is checked at run time. The camera's arithmetic, the views and everything that's painted are only tested.
 
@@ -60,7 +64,7 @@ It's all in site/src. The first three folders have no vars or views.
 
 | | |
 |-|-|
-| court/ | The simulation, the stories, the rescues, the way back and the filters. Every event's words and effects are in acts/, and continuity.tests lists what each may follow. |
+| court/ | The simulation, the stories, the rescues and what-ifs, the chain of steps (trail.stet), the comparisons, the moments and the filters. Every event's words and effects are in acts/, and continuity.tests lists what each may follow. |
 | rose/ | The tracery, the cutting of the glass, and the camera. outlook.stet keeps the camera and the open story together. |
 | art/ | The figures and the scenes, as lists of pieces of glass. |
 | paint/ | Putting those on the canvas. |
@@ -69,5 +73,8 @@ It's all in site/src. The first three folders have no vars or views.
 It uses Stet's look, tabs, dialog, icons, extra/gestures and extra/zoomable's buttons. It leaves these parts:
 - `Zoomable` itself scales one finished picture, while this canvas is repainted in more detail as it's magnified 800 times.
 - widgets/tooltips belong to elements, and a shard isn't one.
-- extra/data_table and the combobox's `MultiSelect` would sort or hide the filters, which are ten toggles in the order of the glass, with bars to compare at a glance.
+- extra/data_table and the combobox's `MultiSelect` would sort or hide the filters, which are ten toggles in the order of the glass, with bars to compare at a glance. The what-ifs are five such lists, whose rows have nothing to do with one another.
+- extra/undo forgets its oldest steps and undoes at once, while a chain has any length and an undo counts on arrival.
+- extra/diff_view marks the words that were edited, but an act that goes differently is usually another sentence altogether.
+- A popover or a hover card for an act's old words could cover the scene or the new words, so they unfold in place.
 - widgets/shortcuts isn't needed, since extra/gestures handles all the keys but Enter and Escape.
