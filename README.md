@@ -13,17 +13,25 @@ It's written in Stet, whose pages are experimental. It has only been tried in Ch
 
 - **Click a shard,** or scroll, pinch and drag until it becomes a scene with its story beneath. With the window focused, the arrows move it, `+` and `-` zoom on the nearest shard, and Enter opens that one. Escape shows the whole window again.
 - **Filter** by any of the five factors, and the other glass dims. Each bar is the share of trials in which she goes home, given the other filters. "Hear a trial" opens a lit one at random, and "Veins of mercy" gives away six of the causes.
-- **Ask "What might have saved her?"** under a sad ending, and glide to any of the answers.
+- **Ask "What might have saved her?"** under a sad ending, and glide to any of the answers. They keep to the filter.
 - **Ask "What if…"** under any story, to change one thing and see what went differently.
 - **"Their hearts"** shows why each villager voted as they did, act by act.
 - The address names the open trial, so it can be sent to a friend.
 
 Each great petal is a judge, and each of its ten openings a witness. In an opening, antics run along the glass and weathers across it, and the ten shards where two meet are the advocates. Lighter glass means more votes for mercy. The red flowers and the picture at the hub are only ornament.
 
+## Asking what might have saved her
+
+- **Only the rescues that match the filter are listed.** Each is judged by its own five choices, whether or not the open trial matches.
+- **With no rescue to list, the nearest mercy is offered.** That's the matching acquittal that takes the fewest changes, and a tie goes to the lowest number. A filter that lights no acquittal has none to offer, and the page says so.
+- **A hidden rescue is never denied.** The answer says how many the filter hides. It says that no single change would have saved her, or no other weather, only where that's true of the whole window.
+- **The answer follows the filter at once,** and asking never changes the filter. A step that's already chosen still arrives. A vein of mercy also goes back to the whole window, so that closes the story and abandons a step.
+
 ## Experimenting on a trial
 
 - **"What if…"** is under every story. It lists each factor's ten choices, marks the trial's own, and gives the votes for mercy with just one of the other 45 in its place. A house marks those that send her home. The filter has no part in it.
-- **Steps form a chain,** of any length. A what-if, a rescue and the nearest mercy are each a step, even to a trial that's already in the chain. "Undo" goes back one, and reads "Back to the sad ending" where that step led from a banishment to an acquittal.
+- **Steps form a chain,** of any length. A what-if, a rescue and the nearest mercy are each a step, even to a trial that's already in the chain. "Undo" goes back one, and reads "Back to the sad ending" where that step led from a banishment to an acquittal. Going back ignores the filter.
+- **A click or tap on the glass does nothing for half a second** after a step or an undo is chosen, and there's no caption meanwhile. It's timed by its release, and isn't the first half of a double click. Drags, the wheel and the keys work throughout.
 - **A step or an undo counts when its story opens,** by the glide or by hand after an interruption. Only the one that was chosen last is waited for. Any other story ends the chain, even in passing, and so does a reload. Closing and reopening the same story doesn't.
 - **A story is compared with the one before it** in the chain. Each changed choice is marked, and any other act whose event differs, if only in its words, is marked "Went differently". Either mark opens the old act's words. A count that differs also gives the old one, and a line names the votes that were won and lost.
 - **"Their hearts"** opens at the vote, and has six moments: dawn, and after each act. Each shows every feeling and vote, how far the act really moved each feeling, and the room's totals and mood.
@@ -56,7 +64,7 @@ The brief leaves these open, and they were decided so:
 - A click within twelve pixels of lit glass opens that, and the caption names it too. A click on the stone opens the nearest shard, but the wheel and a pinch go just where they're aimed.
 - A story takes at most half of a wide screen's height, and scrolls if it needs more.
 - A gesture may push a scene under its own story, and it slides back out afterward. The arrow keys leave it where it is, so that slow presses can reach the next scene.
-- A click on the glass counts even during a glide.
+- A click on the glass counts even during a glide, apart from the half second after a step or an undo is chosen.
 
 ## The code
 
