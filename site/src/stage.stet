@@ -74,7 +74,7 @@ pub view Stage() {
   var pointers = gestures.Pointers.new()
   var taps = gestures.Taps.new()
   var mouse: Point? = none
-  live pointed_at = if @mouse is some(pixel) and not visit.is_gliding {
+  live pointed_at = if @mouse is some(pixel) and not (visit.is_gliding or visit.is_ignoring_taps) {
     visit.captioned_at(pixel)
   } else {
     none
@@ -87,6 +87,9 @@ pub view Stage() {
 
   fn lift(event: PointerEvent) {
     if @pointers.lift(event) {
+      // A tap that's ignored mustn't make the next one a double.
+      if visit.is_ignoring_taps { return }
+
       // By the second click of a pair, another shard has already slid under the pointer.
       if not @taps.is_double(event) { visit.open_at(Point(event.x, event.y)) }
     } else if @pointers.count() == 0 {

@@ -29,6 +29,7 @@ pub live is_gliding = @outlook.phase is :gliding(_)
 pub live told = @outlook.told()
 pub live way_back = @outlook.way_back()
 pub live comparison = @outlook.comparison()
+pub live is_ignoring_taps = ignore_taps.running
 
 task follow_in_address {
   restart on @told
@@ -82,13 +83,22 @@ pub fn open_at_random() {
   open(lit[Random.below(lit.size)])
 }
 
+// A story closes as its glide starts, so a quick second click on its button lands on the glass.
+action ignore_taps() {
+  restart if running
+
+  await sleep(500ms)
+}
+
 pub fn step_to(trial: Trial) {
+  ignore_taps()
   @outlook.intend(:step(trial))
   open(trial)
 }
 
 pub fn undo() {
   earlier = @way_back else return
+  ignore_taps()
   @outlook.intend(:undo)
   open(earlier)
 }

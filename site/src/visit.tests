@@ -60,6 +60,7 @@ test "the way back is still there if the glide along it is cut short" {
 fn go_by_hand(tab: BrowserTab, number: Int) {
   tab.press_in(css("canvas"), "0")
   expect tab.count(css("article")) == 0
+  wait(500ms)  // Any sooner, and the click would be ignored.
   click_at(tab, pixel_of(tab, Trial.numbered(number)))
   expect tab.texts(css(".serial")) == ["Trial {number}"]
 }
@@ -72,6 +73,69 @@ test "a step and an undo both count when they're finished by hand" {
   tab.click("Undo")
   go_by_hand(tab, 93_022)
   expect tab.texts(css(".changed del")) == ["Sunshine"] and tab.is_visible(back)
+}
+
+// Clicks a control, and then the glass that's in its place after each of the pauses.
+fn click_through(tab: BrowserTab, target: Str, pauses: [Duration], by_finger: Bool) {
+  (control, canvas) = (tab.bounding_box(target), tab.bounding_box(css("canvas")))
+  x = control.x + control.width / 2.0 - canvas.x
+  y = control.y + control.height / 2.0 - canvas.y
+  if by_finger { tab.tap(target) } else { tab.click(target) }
+  for pause in pauses {
+    wait(pause)
+    expect tab.count(css("article")) == 0
+    if by_finger {
+      tab.finger_down(css("canvas"), x, y)
+      tab.finger_up()
+    } else {
+      tab.point_at(css("canvas"), x, y)
+      tab.pointer_down()
+      tab.pointer_up()
+    }
+  }
+
+  helpers.settle()
+}
+
+test "a quick second click on a step or an undo doesn't fall through to the glass" {
+  set_time_limit(180s)
+  by_finger = each(false, true)
+  tab = open_window("/?trial=93002")
+  tab.resize(1440, 900)
+  tab.click("What might have saved her?")
+  click_through(tab, css(".rescue", text: "Fog"), [150ms], by_finger)
+  expect tab.texts(css(".serial")) == ["Trial 93022"]
+  click_through(tab, back, [150ms], by_finger)
+  expect tab.texts(css(".serial")) == ["Trial 93002"] and not tab.is_visible("Undo")
+}
+
+test "a click counts again after half a second, during the glide and just after an ignored one" {
+  set_time_limit(180s)
+  (pauses, counts) = each(([250ms, 240ms], false), ([490ms, 20ms], true))
+  tab = open_window("/?trial=93002")
+  choose(tab, "Fog")
+  is_undo = each(true, false)
+  if not is_undo { tab.click("What if…") }
+  target = if is_undo { back } else { css(".what-if span", text: "The Inquisitor") }
+  click_through(tab, target, pauses, by_finger: false)
+  expect tab.count(css("article")) == 1
+  expect tab.is_visible(if is_undo { "Trial 93002" } else { "Trial 63022" }) == not counts
+  expect tab.is_visible("Undo") == (not is_undo and not counts)
+}
+
+test "with no glide, each move has its own half second without a click or a caption" {
+  set_time_limit(120s)
+  tab = open_window("/?trial=93002")
+  tab.set_reduced_motion(true)
+  tab.click("What might have saved her?")
+  tab.click(css(".rescue", text: "Fog"))
+  wait(400ms)
+  tab.click(back)
+  wait(400ms)
+  tab.point_at(css("canvas"), 880.0, 270.0)
+  expect tab.count(css(".caption")) == 0
+  click_at(tab, Point(880.0, 270.0))
+  expect tab.texts(css(".serial")) == ["Trial 93002"] and tab.count(css(".caption")) == 1
 }
 
 // Pointing at any shard but the open one brings up a caption, and stone is dark.
