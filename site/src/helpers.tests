@@ -1,7 +1,7 @@
 // What the page tests share: ways to aim at the window, and to read its glass.
 import test_tabs { BrowserTab, css, open_blank_tab, wait }
 import ./court/hearing { hold }
-import ./court/trial { Trial }
+import ./court/trial { Factor, Trial }
 import ./rose/camera { Camera, Frame }
 import ./rose/geometry { Point }
 import ./rose/glazing { Glazing }
@@ -22,6 +22,12 @@ pub fn choose(tab: BrowserTab, label: Str) {
   tab.click("What if…")
   tab.click(css(".what-if span", text: label))
   settle()
+}
+
+// Adds these choices of one factor to the filter, or takes them out.
+pub fn toggle_picks(tab: BrowserTab, factor: Factor, labels: [Str]) {
+  tab.click(css("[role=tab]", text: factor.label))
+  for label in labels { tab.click(css(".choice .name", text: label)) }
 }
 
 pub fn frame_of(tab: BrowserTab) -> Frame {

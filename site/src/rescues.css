@@ -24,6 +24,7 @@ p { margin: 0 }
   text-align: center;
 }
 .admission .answer { color: var(--grudge); font-size: 1.6rem; line-height: 1.2 }
+.no-mercy { font-style: italic }
 .admission .rescue { padding: 0.5rem 0.9rem; font-size: 1rem }
 
 @media (pointer: coarse) {

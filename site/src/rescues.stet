@@ -48,7 +48,7 @@ view Alternatives(trial: Trial, factor: Factor, others: [Trial]) {
 }
 
 view Admission(trial: Trial) {
-  live nearest = every_trial.nearest_mercy(trial)
+  live nearest = every_trial.nearest_mercy(trial, visit.filter)
 
   <div class="admission">
     <p class="answer">"No single change would have saved her."</p>
@@ -58,8 +58,12 @@ view Admission(trial: Trial) {
     </p>
     if @nearest is some(nearest) {
       <button class="plain rescue" on.click={visit.step_to(nearest)}>
-        "Go to the nearest mercy, {trial.distance_to(nearest)} changes away"
+        "Go to the nearest mercy"
+        if not visit.filter.picks.is_empty() { " in the lit glass" }
+        ", {trial.distance_to(nearest)} changes away"
       </button>
+    } else {
+      <p class="no-mercy">"She is banished in every trial that the filter lights."</p>
     }
   </div>
 }

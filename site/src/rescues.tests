@@ -1,5 +1,6 @@
 import test_tabs { css, wait }
-import ./helpers { open_window, settle, sky_of }
+import ./court/trial { Factor }
+import ./helpers { open_window, settle, sky_of, toggle_picks }
 
 with test_tabs
 
@@ -98,4 +99,35 @@ test "a rescue that lies outside the filter is lit all the same" {
   tab.click(css(".rescue", text: "Fog"))
   settle()
   expect sky_of(tab) == :gold
+}
+
+test "the nearest mercy keeps to the filter, and follows it while it's on offer" {
+  set_time_limit(120s)
+  (factor, label, end, changed) = each(
+    (Factor.weather, "Hail", "05568", "The Abbess"),
+    (Factor.judge, "The Inquisitor", "65548", "Great heat"),
+  )
+  tab = open_window("/?trial=63568")
+  tab.click(ask)
+  toggle_picks(tab, factor, [label])
+  expect tab.texts(css(".answer")) == ["No single change would have saved her."]
+  tab.click("Go to the nearest mercy in the lit glass, 2 changes away")
+  settle()
+  expect tab.texts(css(".serial")) == ["Trial {end}"]
+  expect tab.texts(css(".changed h3")) == [changed, "The tax collector"]
+}
+
+test "a filter that lights no acquittal has no mercy to offer" {
+  set_time_limit(120s)
+  tab = open_window("/?trial=63568")
+  tab.click(ask)
+  toggle_picks(tab, :weather, ["Hail"])
+  toggle_picks(tab, :judge, ["The Inquisitor"])
+  toggle_picks(tab, :witness, ["The priest"])
+  expect tab.texts(css(".count")) == ["She goes home in 0 of 100 trials"]
+  expect tab.count(css(".rescue")) == 0
+  expect tab.texts(css(".no-mercy")) == ["She is banished in every trial that the filter lights."]
+  tab.click("Light it all")
+  expect tab.texts(css(".rescue")) == ["Go to the nearest mercy, 2 changes away"]
+  expect tab.count(css(".no-mercy")) == 0
 }

@@ -1,4 +1,5 @@
 // The votes in all hundred thousand trials, and the search for what might have saved her.
+import ./filter { Filter }
 import ./hearing { hold }
 import ./jury { Votes, majority }
 import ./trial { Factor, Trial, TrialNumber, each_combination_has_one_number, trial_count }
@@ -65,19 +66,26 @@ pub fn Census.rescues(self, trial: Trial) -> List<Trial> {
   trial.neighbors().filter(other => @goes_home(other))
 }
 
-// The acquittal that takes the fewest changes to reach, for when one change isn't enough.
-pub fn Census.nearest_mercy(self, trial: Trial) -> Trial? {
-  claim if result is some(nearest) { @goes_home(nearest) }
+// The lit acquittal that takes the fewest changes to reach, for when one change isn't enough.
+pub fn Census.nearest_mercy(self, trial: Trial, filter: Filter) -> Trial? {
+  claim if result is some(nearest) { @goes_home(nearest) and filter.allows(nearest) }
   claim every other: Trial {
-    if @goes_home(other) {
+    if @goes_home(other) and filter.allows(other) {
       result is some(nearest) and trial.distance_to(nearest) <= trial.distance_to(other)
+    }
+  }
+
+  // A tie goes to the lowest number.
+  claim every other: Trial {
+    if @goes_home(other) and filter.allows(other) and result is some(nearest) {
+      trial.distance_to(nearest) < trial.distance_to(other) or nearest.number() <= other.number()
     }
   }
 
   var best: Trial? = none
   for number in 0..trial_count {
     invariant every seen: Trial {
-      if seen.number() < number and @tallies[seen.number()] >= majority {
+      if seen.number() < number and @tallies[seen.number()] >= majority and filter.allows(seen) {
         best is some(nearest) and trial.distance_to(nearest) <= trial.distance_to(seen)
       }
     }
@@ -91,7 +99,7 @@ pub fn Census.nearest_mercy(self, trial: Trial) -> Trial? {
 
     if not @goes_home(other) { continue }
     if best is some(nearest) and trial.distance_to(nearest) <= trial.distance_to(other) { continue }
-    best = other
+    if filter.allows(other) { best = other }
   }
 
   best

@@ -1,3 +1,5 @@
+import ./filter { Pick }
+
 test "the census agrees with a trial that's held afresh" (trial: Trial) {
   expect every_trial.votes(trial) == hold(trial).votes_for_mercy()
 }
@@ -30,7 +32,7 @@ test "some trials are beyond any single change" {
   }
 
   expect every_trial.rescues(trial).is_empty()
-  nearest = every_trial.nearest_mercy(trial) else panic("some trials end well")
+  nearest = every_trial.nearest_mercy(trial, Filter {}) else panic("some trials end well")
   expect hold(nearest).acquits() and trial.distance_to(nearest) > 1
 }
 
@@ -58,4 +60,37 @@ test "each trial has as many rescues as there are winning changes to one digit" 
 test "no what-if of a hopeless trial has more than one vote" {
   what_ifs = Factor.all.flat_map(factor => every_trial.what_ifs(Trial.numbered(63_568), factor))
   expect what_ifs.map(what_if => what_if.votes).max() == 1
+}
+
+// A slow model of the filter and the search, which knows a trial only by its number's digits.
+table place_of(factor: Factor) -> Int {
+  :weather  => 10
+  :judge    => 10_000
+  :witness  => 1000
+  :advocate => 1
+  :antic    => 100
+}
+
+fn digit_of(number: Int, factor: Factor) -> Int { number / place_of(factor) % 10 }
+
+fn changes_between(from: Int, to: Int) -> Int {
+  Factor.all.count(factor => digit_of(from, factor) != digit_of(to, factor))
+}
+
+fn lit_acquittals(picks: [Pick]) -> List<Int> {
+  var numbers = List.filled_by(trial_count, number => Int(number))
+  numbers.retain(number => every_trial.tallies[number] >= 5)
+  for factor in Factor.all {
+    digits = picks.filter(pick => pick.factor == factor).map(pick => Int(pick.choice))
+    numbers.retain(number => digits.is_empty() or digits.has(digit_of(number, factor)))
+  }
+
+  numbers
+}
+
+test "the nearest mercy is the slow model's, under any filter" (trial: Trial, picks: List<Pick>) {
+  set_time_limit(120s)
+  expected = lit_acquittals(picks).min_by(to => (changes_between(trial.number(), to), to))
+  expect every_trial.nearest_mercy(trial, Filter { picks }).map(found => Int(found.number()))
+    == expected
 }
