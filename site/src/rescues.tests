@@ -91,14 +91,82 @@ test "the window admits it when no single change would have helped" {
   expect tab.texts(css(".serial")) == ["Trial 63568"]
 }
 
-test "a rescue that lies outside the filter is lit all the same" {
+test "the rescues keep to the filter and follow it, and those that it hides aren't denied" {
   set_time_limit(120s)
   tab = open_window("/?trial=93002")
-  tab.click(css(".choice .name", text: "Sunshine"))
+  toggle_picks(tab, :antic, ["She falls asleep", "She kneels", "She bolts"])
   tab.click(ask)
+  expect tab.texts(css(".rescue")) == ["Fog", "She kneels", "She falls asleep"]
+  expect tab.texts(css(".answer"))
+    == ["Any one of these 3 changes would have sent her home. The filter hides 2 more."]
+  expect tab.texts(css(".pick")) == ["She falls asleep", "She kneels", "She bolts"]
+
+  toggle_picks(tab, :antic, ["She has piglets"])
+  expect tab.texts(css(".rescue")) == ["Fog", "She kneels", "She falls asleep", "She has piglets"]
+
+  toggle_picks(tab, :antic, ["She falls asleep", "She kneels", "She bolts"])
+  expect tab.texts(css(".answer"))
+    == ["This change would have sent her home. The filter hides 4 more."]
+  expect tab.texts(css(".acts > li")) == [
+    "Sunshine Other weather would have saved her, but only in the dimmed glass.",
+    "The Elder No other judge would have saved her.",
+    "The priest No other witness would have saved her.",
+    "The friar No other advocate would have saved her.",
+    "She bolts If instead… She has piglets",
+  ]
+
+  tab.click("Light it all")
+  expect tab.texts(css(".rescue"))
+    == ["Fog", "She kneels", "She falls asleep", "She nuzzles Perrine", "She has piglets"]
+  expect tab.texts(css(".answer")) == ["Any one of these 5 changes would have sent her home."]
+}
+
+test "a rescue that's filtered out during its glide still arrives, and is lit all the same" {
+  set_time_limit(120s)
+  tab = open_window("/?trial=63022")
+  toggle_picks(tab, :judge, ["The Inquisitor", "The Abbess", "The Duchess"])
+  tab.click(ask)
+  expect tab.texts(css(".rescue")) == ["The Abbess", "The Duchess", "The mill boy"]
+  tab.click(css(".rescue", text: "The Duchess"))
+  wait(250ms)
+  tab.click("Remove The Duchess")
+  expect tab.count(css("article")) == 0
+  settle()
+  expect tab.texts(css(".serial")) == ["Trial 73022"] and sky_of(tab) == :gold
+  expect tab.texts(css(".changed :is(h3, del)")) == ["The Duchess", "The Inquisitor"]
+  expect tab.is_visible("Back to the sad ending")
+}
+
+test "a rescue is judged by its own choices, and going back ignores the filter" {
+  set_time_limit(120s)
+  tab = open_window("/?trial=00001")
+  toggle_picks(tab, :weather, ["Fog"])
+  tab.click(ask)
+  expect tab.texts(css(".answer")) == ["Just one change would have sent her home."]
   tab.click(css(".rescue", text: "Fog"))
   settle()
-  expect sky_of(tab) == :gold
+  expect tab.texts(css(".serial")) == ["Trial 00021"]
+  tab.click("Back to the sad ending")
+  settle()
+  expect tab.texts(css(".serial")) == ["Trial 00001"] and sky_of(tab) == :blue
+  expect tab.texts(css(".pick")) == ["Fog"]
+}
+
+test "a filter that hides every rescue gets the blame, and a lit mercy is offered" {
+  set_time_limit(120s)
+  tab = open_window("/?trial=93002")
+  tab.click(ask)
+  toggle_picks(tab, :weather, ["Hail"])
+  expect tab.texts(css(".admission > *")) == [
+    "No single change in the lit glass would have saved her.",
+    "The filter hides 5 changes that would have.",
+    "Go to the nearest mercy in the lit glass, 3 changes away",
+  ]
+
+  tab.click(css(".rescue"))
+  settle()
+  expect tab.texts(css(".serial")) == ["Trial 03162"] and sky_of(tab) == :gold
+  expect tab.texts(css(".changed h3")) == ["Hail", "The Abbess", "She kneels"]
 }
 
 test "the nearest mercy keeps to the filter, and follows it while it's on offer" {

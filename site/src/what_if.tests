@@ -1,12 +1,13 @@
 import test_tabs { css, wait }
-import ./helpers { choose, open_window, settle, sky_of }
+import ./helpers { choose, open_window, settle, sky_of, toggle_picks }
 
 with test_tabs
 
 test "every choice is listed with its votes, and those that send her home are the rescues" {
   set_time_limit(120s)
   tab = open_window("/?trial=93002")
-  if each(false, true) { tab.click(css(".choice .name", text: "Rain")) }
+  is_filtered = each(false, true)
+  if is_filtered { tab.click(css(".choice .name", text: "Rain")) }
   tab.click("What if…")
   expect tab.texts(css(".factors > :first-child .choices > *")) == [
     "Sunshine now", "Rain 2", "Fog 8", "High wind 0", "Great heat 1",
@@ -20,6 +21,7 @@ test "every choice is listed with its votes, and those that send her home are th
 
   with_a_house = tab.texts(css(".what-if:has(svg) span"))
   expect with_a_house.size == 5 and tab.texts(css(".what-if.home span")) == with_a_house
+  if is_filtered { tab.click("Light it all") }
   tab.click("What might have saved her?")
   expect tab.texts(css(".rescue")) == with_a_house
 }
@@ -49,6 +51,17 @@ test "a what-if glides to the votes that it promised, and leaves the filter alon
   settle()
   expect tab.texts(css(".outcome > *")) == ["She goes home, 8 votes to 1", "Trial 93022"]
   expect sky_of(tab) == :gold and tab.texts(css(".pick")) == ["Rain"]
+}
+
+test "a what-if leads to a rescue that the filter hides, and its scene is lit" {
+  set_time_limit(120s)
+  tab = open_window("/?trial=93002")
+  toggle_picks(tab, :antic, ["She bolts", "She kneels", "She falls asleep"])
+  tab.click("What if…")
+  expect tab.count(css(".what-if")) == 45 and tab.count(css(".what-if svg")) == 5
+  tab.click(css(".what-if span", text: "She nuzzles Perrine"))
+  settle()
+  expect tab.texts(css(".serial")) == ["Trial 93702"] and sky_of(tab) == :gold
 }
 
 test "a what-if that returns to an earlier trial is a step like any other, until a reload" {

@@ -66,6 +66,29 @@ pub fn Census.rescues(self, trial: Trial) -> List<Trial> {
   trial.neighbors().filter(other => @goes_home(other))
 }
 
+// The page offers the lit rescues. It needs the others so as not to say that there are none.
+pub data SplitRescues { lit: List<Trial>, dimmed: List<Trial> }
+
+pub fn Census.rescues_under(self, trial: Trial, filter: Filter) -> SplitRescues {
+  // A rescue is judged by its own five choices, and is always one or the other.
+  claim every other: Trial {
+    is_rescue = trial.distance_to(other) == 1 and hold(other).acquits()
+    result.lit.has(other) == (is_rescue and filter.allows(other))
+      and result.dimmed.has(other) == (is_rescue and not filter.allows(other))
+  }
+
+  // A filter never reorders them, and an empty one changes nothing.
+  claim result.lit == @rescues(trial).filter(other => filter.allows(other))
+  claim result.lit.size + result.dimmed.size == @rescues(trial).size
+  claim if filter.picks.is_empty() { result.lit == @rescues(trial) and result.dimmed.is_empty() }
+
+  all = @rescues(trial)
+  SplitRescues {
+    lit: all.filter(other => filter.allows(other)),
+    dimmed: all.filter(other => not filter.allows(other)),
+  }
+}
+
 // The lit acquittal that takes the fewest changes to reach, for when one change isn't enough.
 pub fn Census.nearest_mercy(self, trial: Trial, filter: Filter) -> Trial? {
   claim if result is some(nearest) { @goes_home(nearest) and filter.allows(nearest) }

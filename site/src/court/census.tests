@@ -94,3 +94,15 @@ test "the nearest mercy is the slow model's, under any filter" (trial: Trial, pi
   expect every_trial.nearest_mercy(trial, Filter { picks }).map(found => Int(found.number()))
     == expected
 }
+
+test "the lit rescues are the slow model's, under any filter" (trial: Trial, picks: List<Pick>) {
+  set_time_limit(120s)
+  from = trial.number()
+
+  // They're in the order of the factor that changes, and then of its choices.
+  expected = lit_acquittals(picks)
+    .filter(to => changes_between(from, to) == 1)
+    .sorted_by(to => (Factor.all.map(factor => digit_of(from, factor) == digit_of(to, factor)), to))
+  expect every_trial.rescues_under(trial, Filter { picks }).lit.map(found => Int(found.number()))
+    == expected
+}
