@@ -57,6 +57,9 @@ aside {
   .nave { position: sticky; top: 0; z-index: 2; height: var(--stage-height) }
   .beneath.open { height: auto; scroll-margin-top: var(--stage-height) }
 
+  /* A filter changes the height of the answer above it, and has to stay put while it's in use. */
+  main:has(aside:focus-within) .beneath { overflow-anchor: none }
+
   /* Whatever takes the focus stops short of the window, with room for its ring. */
   .beneath :global(*), aside :global(*) { scroll-margin-top: calc(var(--stage-height) + 0.5rem) }
 }

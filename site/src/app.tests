@@ -204,6 +204,59 @@ test "on four screens, a what-if can be tried, compared and undone by the keyboa
   expect width == 390 or last.y + last.height < F64(height)
 }
 
+// Tabs to one of the filter's controls and presses it. The filter mustn't move as the answer does.
+fn filter_by_keys(tab: BrowserTab, target: Str) {
+  while not tab.is_focused(target) { tab.press("tab") }
+  before = tab.bounding_box(css("[role=tabpanel]"))
+  tab.press("enter")
+  wait(250ms)
+  expect tab.bounding_box(css("[role=tabpanel]")).y.is_near(before.y, 1.0)
+  for part in ["html", "article"] { expect not tab.overflows_horizontally(css(part)) }
+}
+
+test "on four screens, the rescues can be filtered and followed by the keyboard alone" {
+  set_time_limit(400s)
+  (width, height) = each((390, 800), (1024, 768), (1366, 680), (1440, 900))
+  tab = open_window("/?trial=93002")
+  tab.set_reduced_motion(true)
+  tab.resize(width, height)
+  tab.focus("What might have saved her?")
+  press_by_keys(tab, "What might have saved her?", height)
+
+  filter_by_keys(tab, css(".choice", showing: "Fog"))
+  expect tab.texts(css(".rescue")) == ["Fog"]
+  filter_by_keys(tab, "Remove Fog")
+  expect tab.count(css(".rescue")) == 5
+
+  tab.focus(css(".choice", showing: "Thunder"))
+  filter_by_keys(tab, css(".choice", showing: "Hail"))
+  mercy = "Go to the nearest mercy in the lit glass, 3 changes away"
+  while tab.count(css("article :focus")) == 0 { tab.press("shift+tab") }
+  expect tab.is_focused(mercy)
+  button = tab.bounding_box(mercy)
+  expect button.y + button.height < F64(height)
+  expect width > 390 or not button.overlaps(tab.bounding_box(css("canvas")))
+  press_by_keys(tab, mercy, height)
+  expect tab.address() == "/?trial=03162" and shows_foot_of_scene(tab)
+  press_by_keys(tab, "Back to the sad ending", height)
+  expect tab.address() == "/?trial=93002"
+}
+
+test "on a phone, a filter stays under the finger while the answer above it shrinks and grows" {
+  set_time_limit(120s)
+  tab = open_window("/?trial=93002")
+  tab.resize(390, 800)
+  tab.tap("What might have saved her?")
+  hail = css(".choice", showing: "Hail")
+  tab.hover(hail)
+  before = tab.bounding_box(hail)
+  for rescues in [1, 5] {
+    tab.tap(hail)
+    wait(250ms)
+    expect tab.count(css(".rescue")) == rescues and tab.bounding_box(hail).y.is_near(before.y, 1.0)
+  }
+}
+
 test "no run of random clicks and keys breaks the page" {
   set_time_limit(180s)
   open_window().run_random_steps(40)

@@ -4,6 +4,7 @@ p { margin: 0 }
 .ways { display: flex; flex-wrap: wrap; gap: 0.25rem }
 
 .rescue {
+  max-width: 100%;
   padding: 0.2rem 0.5rem;
   border: 1px solid #7a5410;
   border-radius: var(--radius);
@@ -11,6 +12,7 @@ p { margin: 0 }
   color: var(--ink);
   font-size: 0.92rem;
   line-height: 1.2;
+  white-space: normal;
   cursor: pointer;
 }
 .rescue:hover { background: #ffeaa6 }
@@ -23,9 +25,9 @@ p { margin: 0 }
   margin: 1.6rem auto;
   text-align: center;
 }
-.admission .answer { color: var(--grudge); font-size: 1.6rem; line-height: 1.2 }
+.admission .answer { color: var(--grudge); font-size: 1.6rem; line-height: 1.2; text-wrap: balance }
 .no-mercy { font-style: italic }
-.admission .rescue { padding: 0.5rem 0.9rem; font-size: 1rem }
+.admission .rescue { padding: 0.5rem 0.9rem; font-size: 1rem; text-wrap: balance }
 
 @media (pointer: coarse) {
   .rescue { padding: 0.6rem }
