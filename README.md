@@ -47,10 +47,11 @@ Each great petal is a judge, and each of its ten openings a witness. In an openi
 | The verdict and the ending match the vote. | The verdict line gives the true outcome and count. The ending closes sadly up to four votes and happily from five, and has the right count of hands or the right side's villagers. | That the page shows them, for one trial at each count from 0 to 9. The names in the ending, for all 512 ways to vote. |
 | Each scene shows its own trial. | Its layers are its trial's weather, cast, antic, votes and verdict, and no other's. | That each of the fifty choices' layers has its own figure. Twelve scenes' robes, ground, sky, votes and Perrine are read back from the canvas. |
 | A filter lights the trials that match, and counts them truly. | A trial is allowed just when it matches a pick in each factor that has any, and some trial always does. The count and the figures behind each bar are exact. A share reads 0% or 100% only when it's just that, and "<1%" or ">99%" when it would only round to that. Any other is rounded to the nearest. | That the page shows those figures, the lengths of all fifty bars under one filter, and the dimming. |
-| A rescue differs in just one thing, and the window admits it when there's none. | The rescues are exactly the trials that differ in one thing and send her home, so there are none only when no single change helps. The "nearest mercy" is an acquittal that takes the fewest changes. | That none is listed twice, for every banishment. That the page lists them, glides to them, and shows the admission: for five rescues, one, and none with mercy two or three changes away. |
+| A rescue differs in just one thing, and the window admits it when there's none. | The rescues are exactly the trials that differ in one thing and send her home, so there are none only when no single change helps. | That none is listed twice, for every banishment. That the page lists them, glides to them, and shows the admission: for five rescues, one, and none with mercy two or three changes away. |
+| What's on offer matches the filter, and no matching rescue is left out. | The lit rescues are exactly those that the filter allows, in their usual order, and with no filter that's all of them. The hidden ones are exactly the rest. The "nearest mercy" is the allowed acquittal that takes the fewest changes, with ties going to the lowest number, and there's none only when no acquittal is allowed. | What the usual order is, against a slow model. That the page offers those for the filter as it is now, leaves the filter alone, and words its answer truly when some, all or none are hidden. That a step arrives though it's filtered out on the way. That it all works by keyboard on four screens, and the filter stays still as the answer changes. |
 | A story belongs to the scene above it. | A glide to anywhere else closes the story. It opens its own on arrival, with the camera worked out for the canvas's size at that moment. A resize keeps the open story and frames it afresh. During a gesture or a glide, every move checks that the scene is still on the canvas, and no story stays open that fails the check. When a gesture is settled, the scene's middle is clear of the room that's kept for its story, or a glide sets off to center it. Zooming near enough by a key always opens a story, and so does a gesture that's aimed at a shard whose scene is in sight. | The geometry behind those checks and cameras: all 100,000 scenes are framed on four screens, and generated gestures interrupt a chain of steps. That the page passes on each resize and gesture, and finishes each glide. That two of the longest stories fit beneath their whole scenes, at eleven widths, when they have no comparison. That a what-if can be tried and undone by keyboard on four screens, with the scene showing. That a phone scrolls to the story, for four ways of reaching it. That a click opens the trial in the caption. |
 | A what-if differs in just one thing, and its votes are those found on arrival. | Each factor has its ten choices in order. One is the trial itself, and the others differ from it in just that factor. Each has the votes and the verdict of its own simulation. | That the page lists them in the filters' order, marks those that send her home, and glides to the one that's chosen, with or without a filter. |
-| Going back leads to where the reader came from. | When the chosen step's story opens, the chain grows by the story that was left. When an undo's opens, it shrinks by one. The same story changes nothing, any other ends the chain, and nothing else touches it. A step and its undo leave the chain as it was. The button's words are "Back to the sad ending" just for a step from a banishment to an acquittal. | That the buttons are drawn, ask for the right step and go there, after a resize, a filter, a hidden tab, a canceled touch or a key has interrupted a glide. That a reload ends the chain. A chain through all 100,000 trials is undone, though not on the page. |
+| Going back leads to where the reader came from. | When the chosen step's story opens, the chain grows by the story that was left. When an undo's opens, it shrinks by one. The same story changes nothing, any other ends the chain, and nothing else touches it. A step and its undo leave the chain as it was. The button's words are "Back to the sad ending" just for a step from a banishment to an acquittal. | That the buttons are drawn, ask for the right step and go there, after a resize, a filter, a hidden tab, a canceled touch or a key has interrupted a glide. That a reload ends the chain. That a click on the glass is ignored for half a second after a step or an undo, and counts after that. A chain through all 100,000 trials is undone, though not on the page. |
 | A comparison is true and complete. | A story has one just when it has a way back, and it's with that trial. An act is marked as changed just when its choice differs, and otherwise as going differently just when its event does. The old words and counts are the earlier story's, and a count is given just when it differs. The villagers who are won and lost are exactly those whose final votes differ, and no verdict turns with nobody named. | That the page shows those marks, words, counts and names, for six steps and after undoing. |
 | The hearts and mood at each moment are those that the simulation used. | The six moments are dawn and the jury as each act left it, and the last is the one that voted. Each change is measured from the moment before. A total is the sum of the nine, and the mood is the greatest, with its rule for ties. The moods before the speech and the antic are the ones that chose those events. | That the sheet shows them, at some moments of four trials. |
 
