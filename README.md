@@ -39,23 +39,28 @@ Each great petal is a judge, and each of its ten openings a witness. In an openi
 
 ## The rules that it keeps
 
+The proofs are about the functions that work out each answer. These gaps apply to every rule:
+- **What the page shows is only tested,** on examples. That covers the buttons and what they do, the choices' names, the camera's arithmetic and everything that's painted.
+- **The proofs take the simulation as given.** They say that everything else agrees with it. Which event happens in each act, and how far it moves which villagers, are tested on examples. Another test notices if the votes change.
+- **The proofs don't rule out a panic,** or a call that never ends.
+
 | Rule | Proved | Only tested |
 |-|-|-|
-| Every combination is tried once, and has one shard. | The numbers 0 to 99,999 match the combinations one to one. The vote that's stored for each is the one that its simulation gives. | The shards fill their openings, and each of the 100,000 is found again by pointing at it. Some 800 shards' colors, from all hundred openings, are read back from the canvas while the whole window shows, on a screen that's fine enough to tell them apart. More are read under a filter, and at two zooms. |
-| Verdicts come from the villagers' hunger, grudges and affection. | She goes home just when at least five of the nine feel more affection than hunger and grudge together. At the moment that a villager is fed, soothed or charmed, that can't cost her their vote, and no other stir can win it. A stir moves just the feeling and the group that it's for. | What each weather and speech stirs, by how much, and who is in each group, are tested on examples. A fingerprint of all the votes notices a change to them. |
-| Each story matches its simulation. | A story has the five events that the simulation used, in order. They take the jury from dawn to the very state that it voted in, with nothing left out. Each line about who was moved has just the villagers whose feeling changed that way, and no change lacks a line. | All 100,000 stories are checked against lists of names, weathers and moods, and of phrases that need or rule out an earlier one. A group that's spoken of has to be stirred, a mood that has just faded needs a "still", and no act may say what Perrine will do. A clash in words that aren't on those lists would pass. Putting names into words is tested for all 512 groups of villagers. Whether a sentence is a fair reason for its effect is the author's judgment. |
-| The verdict and the ending match the vote. | The verdict line gives the true outcome and count. The ending closes sadly up to four votes and happily from five, and has the right count of hands or the right side's villagers. | That the page shows them, for one trial at each count from 0 to 9. The names in the ending, for all 512 ways to vote. |
-| Each scene shows its own trial. | Its layers are its trial's weather, cast, antic, votes and verdict, and no other's. | That each of the fifty choices' layers has its own figure. Twelve scenes' robes, ground, sky, votes and Perrine are read back from the canvas. |
-| A filter lights the trials that match, and counts them truly. | A trial is allowed just when it matches a pick in each factor that has any, and some trial always does. The count and the figures behind each bar are exact. A share reads 0% or 100% only when it's just that, and "<1%" or ">99%" when it would only round to that. Any other is rounded to the nearest. | That the page shows those figures, the lengths of all fifty bars under one filter, and the dimming. |
-| A rescue differs in just one thing, and the window admits it when there's none. | The rescues are exactly the trials that differ in one thing and send her home, so there are none only when no single change helps. | That none is listed twice, for every banishment. That the page lists them, glides to them, and shows the admission: for five rescues, one, and none with mercy two or three changes away. |
-| What's on offer matches the filter, and no matching rescue is left out. | The lit rescues are exactly those that the filter allows, in their usual order, and with no filter that's all of them. The hidden ones are exactly the rest. The "nearest mercy" is the allowed acquittal that takes the fewest changes, with ties going to the lowest number, and there's none only when no acquittal is allowed. | What the usual order is, against a slow model. That the page offers those for the filter as it is now, leaves the filter alone, and words its answer truly when some, all or none are hidden. That a step arrives though it's filtered out on the way. That it all works by keyboard on four screens, and the filter stays still as the answer changes. |
-| A story belongs to the scene above it. | A glide to anywhere else closes the story. It opens its own on arrival, with the camera worked out for the canvas's size at that moment. A resize keeps the open story and frames it afresh. During a gesture or a glide, every move checks that the scene is still on the canvas, and no story stays open that fails the check. When a gesture is settled, the scene's middle is clear of the room that's kept for its story, or a glide sets off to center it. Zooming near enough by a key always opens a story, and so does a gesture that's aimed at a shard whose scene is in sight. | The geometry behind those checks and cameras: all 100,000 scenes are framed on four screens, and generated gestures interrupt a chain of steps. That the page passes on each resize and gesture, and finishes each glide. That two of the longest stories fit beneath their whole scenes, at eleven widths, when they have no comparison. That a what-if can be tried and undone by keyboard on four screens, with the scene showing. That a phone scrolls to the story, for four ways of reaching it. That a click opens the trial in the caption. |
-| A what-if differs in just one thing, and its votes are those found on arrival. | Each factor has its ten choices in order. One is the trial itself, and the others differ from it in just that factor. Each has the votes and the verdict of its own simulation. | That the page lists them in the filters' order, marks those that send her home, and glides to the one that's chosen, with or without a filter. |
-| Going back leads to where the reader came from. | When the chosen step's story opens, the chain grows by the story that was left. When an undo's opens, it shrinks by one. The same story changes nothing, any other ends the chain, and nothing else touches it. A step and its undo leave the chain as it was. The button's words are "Back to the sad ending" just for a step from a banishment to an acquittal. | That the buttons are drawn, ask for the right step and go there, after a resize, a filter, a hidden tab, a canceled touch or a key has interrupted a glide. That a reload ends the chain. That a click on the glass is ignored for half a second after a step or an undo, and counts after that. A chain through all 100,000 trials is undone, though not on the page. |
-| A comparison is true and complete. | A story has one just when it has a way back, and it's with that trial. An act is marked as changed just when its choice differs, and otherwise as going differently just when its event does. The old words and counts are the earlier story's, and a count is given just when it differs. The villagers who are won and lost are exactly those whose final votes differ, and no verdict turns with nobody named. | That the page shows those marks, words, counts and names, for six steps and after undoing. |
-| The hearts and mood at each moment are those that the simulation used. | The six moments are dawn and the jury as each act left it, and the last is the one that voted. Each change is measured from the moment before. A total is the sum of the nine, and the mood is the greatest, with its rule for ties. The moods before the speech and the antic are the ones that chose those events. | That the sheet shows them, at some moments of four trials. |
+| Every combination is tried once, and has one shard. | Each combination has one number from 0 to 99,999, and its stored vote is the one that its simulation gives. | That pointing at each of the 100,000 shards finds it. The colors of some 800. |
+| Verdicts come from the villagers' hunger, grudges and affection. | She goes home just when at least five of the nine feel more affection than hunger and grudge together. Feeding, soothing or charming a villager can't lose their vote at that moment, and nothing else can win it. Each effect moves only the feeling and the villagers that it's for. | That an event has all of its effects, and who belongs to each group, such as the devout. |
+| Each story matches its simulation. | A story has the five events that the simulation used, in order, from dawn to the vote. The lines under each act report every feeling that rose or fell, and in just whom. | That the sentences fit their effects and one another. All 100,000 stories are checked against lists of names, weathers, moods and phrases, so a clash in other words would pass. Whether a sentence is a fair reason for its effect is the author's judgment. |
+| The verdict and the ending match the vote. | The verdict gives the true outcome and count. The ending is sad up to four votes and happy from five, and any villagers that it lists are the right side's. | How a list of names is put into words, for all 512 groups. |
+| Each scene shows its own trial. | A scene is made from its own trial's weather, cast, antic, votes and verdict. | That each of the fifty choices has its own figure. The colors of twelve scenes. |
+| A filter lights the trials that match, and counts them truly. | A trial matches just when it has one of the picks for every factor that has any. Some trial always matches. The count and the figures behind each bar are exact. A share is rounded to the nearest percent, but reads "<1%" or ">99%" rather than a false 0% or 100%. | The dimming, and the bars' lengths. That a share is never over 100% is checked on every call. |
+| A rescue differs in just one thing, and the window admits it when there's none. | The rescues are exactly the trials that differ in one thing and send her home. So there are none only when no single change helps. | That none is listed twice, for every banishment. The words of the admission. |
+| What's on offer matches the filter, and no matching rescue is left out. | The listed rescues are exactly those that match, and the hidden ones are the rest. A filter never reorders them, and with no filter none is hidden. The nearest mercy is the matching acquittal that takes the fewest changes, with ties going to the lowest number. There's none only when no acquittal matches. | The rescues' order. That the answer follows the filter, leaves it alone, and is worded truly. That a step still arrives if it's filtered out on the way. That it works by keyboard on four screens. |
+| A story belongs to the scene above it. | A glide to anywhere else closes the story, and a glide to a trial opens that trial's. A resize keeps the open story. No story stays open once a gesture or a glide has moved its scene off the canvas. If a gesture ends with the scene's middle under the story, a glide sets off to bring it out. Zooming near enough by a key always opens a story. Zooming in by the wheel or a pinch opens the shard that's aimed at, once its scene is near enough and in sight, and never another. | Where each scene is, and whether it's on the canvas, which the proofs rely on. That a resize centers the scene again. That zooming out a little keeps the story. That long stories fit, that a phone scrolls to the story, and that a click opens the trial in the caption. |
+| A what-if differs in just one thing, and its votes are those found on arrival. | Each factor lists its ten choices in order. One is the trial itself, and the others differ from it in just that factor. Each has the votes and the verdict of its own simulation. | That choosing one glides to it, with or without a filter. |
+| Going back leads to where the reader came from. | A step adds the story that was left to the chain, and an undo takes it off again. Each counts when its story opens. Reopening the same story changes nothing, and opening any other ends the chain. The button reads "Back to the sad ending" just after a step from a banishment to an acquittal. | That the chain outlasts an interrupted glide. That a reload ends it. That a click on the glass is ignored for half a second after a step or an undo. |
+| A comparison is true and complete. | A story is compared with the one that going back leads to, and with no other. An act is marked as changed just when its choice differs, and otherwise as going differently just when its event does. The old words and counts are the earlier story's. The votes won and lost are exactly those that differ. | That the page shows it, for six steps and after undoing. |
+| The hearts and mood at each moment are those that the simulation used. | The six moments are dawn and the end of each act, and the last has the hearts that voted. Each change is measured from the moment before. The totals and the mood are right, and the moods before the speech and the antic are the ones that decided them. | That the page shows them, for four trials. |
 
-The proofs cover calls that return, and don't rule out a panic. That a share has no more acquittals than trials is checked at run time. The camera's arithmetic, the views and everything that's painted are only tested.
+**Nothing proves that a story changes only when the reader means it to.** A drag, an arrow key or a sideways scroll opens whichever scene is centered above the story, even if the open one is still in view. That ends the chain, and so can a double click on a closing button. REVIEWS.md has the cases.
 
 The brief leaves these open, and they were decided so:
 - A judge has no vote, and sways the villagers like anything else. A villager who's evenly torn votes to banish.
