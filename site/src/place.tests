@@ -1,0 +1,103 @@
+// Input that the reader didn't mean never costs them their place.
+import test_tabs { BrowserTab, css, open_blank_tab, wait }
+import ./helpers { settle }
+import ./rose/geometry { Point }
+
+with test_tabs
+
+const back = "Back to the sad ending"
+
+fn open_sized(address: Str, width: Int, height: Int) -> BrowserTab {
+  tab = open_blank_tab()
+  tab.set_frame_rate(8)
+  tab.resize(width, height)
+  tab.visit(address)
+  tab
+}
+
+// Sets off from trial 93002 to the fog that saves her, in 93022.
+fn choose_fog(tab: BrowserTab) {
+  tab.click("What might have saved her?")
+  tab.click(css(".rescue", text: "Fog"))
+}
+
+fn open_chain(width: Int, height: Int) -> BrowserTab {
+  tab = open_sized("/?trial=93002", width, height)
+  choose_fog(tab)
+  settle()
+  tab
+}
+
+fn serial(tab: BrowserTab) -> Text? { tab.texts(css(".serial")).first() }
+
+fn is_in_chain(tab: BrowserTab) -> Bool { serial(tab) == "Trial 93022" and tab.is_visible(back) }
+
+// The pixel of the canvas that's at this point of the browser's window.
+fn on_canvas(tab: BrowserTab, x: F64, y: F64) -> Point {
+  canvas = tab.bounding_box(css("canvas"))
+  Point(x - canvas.x, y - canvas.y)
+}
+
+// Takes two level fingers from one gap to another, and leaves them down. Finger 1 is on the left.
+fn hold_pinch(tab: BrowserTab, middle: Point, from: F64, to: F64) {
+  canvas = css("canvas")
+  tab.finger_down(canvas, middle.x - from / 2.0, middle.y)
+  tab.finger_down(canvas, middle.x + from / 2.0, middle.y, finger: 2)
+  for step in 1..=4 {
+    gap = from + (to - from) * F64(step) / 4.0
+    tab.finger_move(canvas, middle.x - gap / 2.0, middle.y)
+    tab.finger_move(canvas, middle.x + gap / 2.0, middle.y, finger: 2)
+  }
+}
+
+fn lift_both(tab: BrowserTab) {
+  tab.finger_up(finger: 2)
+  tab.finger_up()
+}
+
+// Lifts the right finger, and then the left, which has slipped to this pixel meanwhile.
+fn lift_with_slip(tab: BrowserTab, x: F64, y: F64) {
+  tab.finger_up(finger: 2)
+  tab.finger_move(css("canvas"), x, y)
+  tab.finger_up()
+  settle()
+}
+
+test "the story that a pinch opens stays open when the last finger slips" {
+  set_time_limit(180s)
+  (x, y, opened) = each((110.0, 400.0, "Trial 73131"), (280.0, 420.0, "Trial 43773"))
+  tab = open_sized("/", 390, 800)
+  middle = on_canvas(tab, x, y)
+  for _ in 0..3 {
+    hold_pinch(tab, middle, 50.0, 170.0)
+    lift_both(tab)
+  }
+
+  hold_pinch(tab, middle, 50.0, 170.0)
+  expect serial(tab) == opened
+  lift_with_slip(tab, middle.x - 85.0 + 1.0, middle.y)
+  expect serial(tab) == opened
+}
+
+test "a finger that slips after a pinch keeps the chain" {
+  set_time_limit(180s)
+  slip = each(1.0, 20.0)
+  tab = open_chain(390, 800)
+  middle = on_canvas(tab, 290.0, 340.0)
+  hold_pinch(tab, middle, 160.0, 60.0)
+  lift_with_slip(tab, middle.x - 30.0 + slip, middle.y)
+  expect is_in_chain(tab)
+}
+
+test "a new finger after a pinch is a drag, and opens the scene that it centers" {
+  set_time_limit(120s)
+  tab = open_chain(390, 800)
+  hold_pinch(tab, on_canvas(tab, 290.0, 340.0), 160.0, 60.0)
+  lift_both(tab)
+  start = on_canvas(tab, 200.0, 300.0)
+  tab.finger_down(css("canvas"), start.x, start.y)
+  tab.finger_move(css("canvas"), start.x + 20.0, start.y)
+  tab.finger_up()
+  settle()
+  expect serial(tab) == "Trial 93024" and not tab.is_visible(back)
+}
