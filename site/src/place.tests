@@ -1,7 +1,12 @@
 // Input that the reader didn't mean never costs them their place.
+import random
 import test_tabs { BrowserTab, css, open_blank_tab, wait }
+import ./court/trial { Trial }
 import ./helpers { settle }
-import ./rose/geometry { Point }
+import ./rose/camera { Frame }
+import ./rose/geometry { Bounds, Point }
+import ./rose/glazing { Glazing }
+import ./rose/reading { close_up, reading_spot }
 
 with test_tabs
 
@@ -43,11 +48,8 @@ fn hold_pinch(tab: BrowserTab, middle: Point, from: F64, to: F64) {
   canvas = css("canvas")
   tab.finger_down(canvas, middle.x - from / 2.0, middle.y)
   tab.finger_down(canvas, middle.x + from / 2.0, middle.y, finger: 2)
-  for step in 1..=4 {
-    gap = from + (to - from) * F64(step) / 4.0
-    tab.finger_move(canvas, middle.x - gap / 2.0, middle.y)
-    tab.finger_move(canvas, middle.x + gap / 2.0, middle.y, finger: 2)
-  }
+  tab.finger_move(canvas, middle.x - to / 2.0, middle.y)
+  tab.finger_move(canvas, middle.x + to / 2.0, middle.y, finger: 2)
 }
 
 fn lift_both(tab: BrowserTab) {
@@ -100,4 +102,52 @@ test "a new finger after a pinch is a drag, and opens the scene that it centers"
   tab.finger_up()
   settle()
   expect serial(tab) == "Trial 93024" and not tab.is_visible(back)
+}
+
+test "wherever the last finger of a pinch goes, the story stays just while its scene does" {
+  set_time_limit(300s)
+  (canvas, room) = (css("canvas"), Glazing().shard_of(Trial.numbered(93_022)).room)
+  frame = Frame { width: 390.0, height: 390.0 }
+  edges = Bounds { left: 0.0, top: 0.0, right: frame.width, bottom: frame.height }
+  var rng = random.new(1386), stayed = 0, closed = 0
+  for _ in 0..12 {
+    // Chromium mishandles simulated fingers after a navigation, so each round has its own tab.
+    tab = open_sized("/?trial=93002", 390, 800)
+    tab.set_reduced_motion(true)
+    choose_fog(tab)
+    wait(250ms)
+
+    // The pinch backs away, or else its fingers only rest on the glass.
+    middle = Point(F64(90 + rng.below(200)), F64(40 + rng.below(300)))
+    gap = F64(160 - 32 * rng.below(4))
+    hold_pinch(tab, middle, 160.0, gap)
+    var scene = middle.toward(reading_spot(frame), gap / 160.0)
+    radius = room.radius * close_up(room, frame).scale(frame) * gap / 160.0
+
+    // Either finger may be the last, and a third may come and go first.
+    if rng.chance(0.3) {
+      tab.finger_down(canvas, middle.x, middle.y - 40.0, finger: 3)
+      tab.finger_up(finger: 3)
+    }
+
+    last = 1 + rng.below(2)
+    tab.finger_up(finger: 3 - last)
+    var finger = Point(middle.x + (F64(last) - 1.5) * gap, middle.y), has_left = false
+    for _ in 0..2 {
+      next = Point(F64(rng.below(390)), F64(rng.below(650)))
+      tab.finger_move(canvas, next.x, next.y, finger: last)
+      scene = Point(scene.x + next.x - finger.x, scene.y + next.y - finger.y)
+      finger = next
+      has_left = has_left or not edges.grown(radius).contains(scene)
+      expect serial(tab) == if has_left { none } else { "Trial 93022" }
+    }
+
+    if rng.chance(0.3) { tab.cancel_touch() } else { tab.finger_up(finger: last) }
+    wait(1s)
+    expect if has_left { serial(tab) is none } else { is_in_chain(tab) }
+    if has_left { closed += 1 } else { stayed += 1 }
+    tab.close()
+  }
+
+  expect stayed >= 3 and closed >= 3
 }
