@@ -74,15 +74,27 @@ pub view Stage() {
   var pointers = gestures.Pointers.new()
   var taps = gestures.Taps.new()
   var mouse: Point? = none
+
+  // A pinch lasts until its last finger lifts.
+  var is_pinch = false
   live pointed_at = if @mouse is some(pixel) and not (visit.is_gliding or visit.is_ignoring_taps) {
     visit.captioned_at(pixel)
   } else {
     none
   }
 
+  fn press(event: PointerEvent) {
+    if event.button != 0 { return }
+    @pointers.press(event)
+    @is_pinch = @pointers.count() > 1
+  }
+
   fn move(event: PointerEvent) {
     @mouse = if event.touch { none } else { Point(event.x, event.y) }
-    if @pointers.move(event) is some(motion) { visit.steer(motion) }
+    motion = @pointers.move(event) else return
+
+    // Fingers slip as they let go, and a slip can't be told from a drag.
+    if @is_pinch and motion.scale == 1.0 { visit.slide(motion) } else { visit.steer(motion) }
   }
 
   fn lift(event: PointerEvent) {
@@ -108,7 +120,7 @@ pub view Stage() {
       role="img"
       aria-label="The rose window. The arrow keys move it, plus and minus zoom, and Enter opens a trial."
       on.mount={await keep_painted(element)}
-      on.pointerdown={if event.button == 0 { @pointers.press(event) }}
+      on.pointerdown={press(event)}
       on.pointermove={move(event)}
       on.pointerleave={@mouse = none}
       on.pointerup={lift(event)}

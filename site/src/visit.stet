@@ -66,6 +66,12 @@ pub fn steer(motion: Motion) {
   @outlook.steer(grabbed, Point(motion.x, motion.y), motion.scale, @glazing)
 }
 
+// This is like a drag, but it opens no story.
+pub fn slide(motion: Motion) {
+  glide.stop()
+  @outlook.slide(Point(motion.x - motion.dx, motion.y - motion.dy), Point(motion.x, motion.y))
+}
+
 // When a gesture is over, this brings the scene out from under its own story.
 pub fn settle() {
   if @is_gliding { return }

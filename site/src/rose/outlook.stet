@@ -200,6 +200,22 @@ pub fn Outlook.steer(edit self, from: Point, to: Point, growth: F64, glazing: Gl
   if @subject is some(subject) { @trail.reach(subject.trial) }
 }
 
+// Moves the glass at one pixel to another, and opens no story, however far that is.
+pub fn Outlook.slide(edit self, from: Point, to: Point) {
+  claim @phase is :steered and identical(@trail, old @trail)
+  claim identical(@camera, (old @camera).dragged(from, to, 1.0, @frame))
+  claim if old @subject is some(subject) and is_in_sight(subject.room, @camera, @frame) {
+    @told() == subject.trial
+  } else {
+    @told() is none
+  }
+
+  camera = @camera.dragged(from, to, 1.0, @frame)
+  @subject = if_in_sight(@subject, camera, @frame)
+  @camera = camera
+  @phase = :steered
+}
+
 pub fn Outlook.nearest_subject(self, glazing: Glazing) -> Subject {
   @subject else Subject(glazing.trial_near(@camera.center), glazing)
 }

@@ -48,6 +48,7 @@ table Growth | amount: F64 {
 type Step =
   | resize(Screen)
   | steer(u8, u8, i8, i8, Growth)
+  | slide(i8, i8)
   | zoom(Growth)
   | let_go
   | fly(u8)
@@ -68,6 +69,7 @@ fn Outlook.take_step(edit self, step: Step, rose: Glazing) {
       to = Point(@frame.width * F64(x) / 255.0, @frame.height * F64(y) / 255.0)
       @steer(Point(to.x - 6.0 * F64(dx), to.y - 6.0 * F64(dy)), to, growth.amount, rose)
     }
+    :slide(dx, dy) => @slide(Point(0.0, 0.0), Point(6.0 * F64(dx), 6.0 * F64(dy)))
     :zoom(growth) => @zoom(growth.amount, rose)
     :let_go => @settle()
     :fly(progress) => if @phase is :gliding(goal) {
