@@ -35,7 +35,10 @@ fn open_chain(width: Int, height: Int) -> BrowserTab {
 
 fn serial(tab: BrowserTab) -> Text? { tab.texts(css(".serial")).first() }
 
-fn is_in_chain(tab: BrowserTab) -> Bool { serial(tab) == "Trial 93022" and tab.is_visible(back) }
+// This asks the address, since some screens have no room for the story's number.
+fn is_in_chain(tab: BrowserTab) -> Bool {
+  tab.address() == "/?trial=93022" and tab.is_visible(back)
+}
 
 // The pixel of the canvas that's at this point of the browser's window.
 fn on_canvas(tab: BrowserTab, x: F64, y: F64) -> Point {
@@ -150,4 +153,48 @@ test "wherever the last finger of a pinch goes, the story stays just while its s
   }
 
   expect stayed >= 3 and closed >= 3
+}
+
+// Clicks whatever is at a point of the browser's window.
+fn click_window(tab: BrowserTab, x: F64, y: F64) {
+  tab.point_at(css("html"), x, y - tab.bounding_box(css("html")).y)
+  tab.pointer_down()
+  tab.pointer_up()
+}
+
+// The second click lands on whatever has taken the control's place.
+fn click_twice(tab: BrowserTab, target: Str) {
+  control = tab.bounding_box(target)
+  tab.click(target)
+  wait(150ms)
+  click_window(tab, control.x + control.width / 2.0, control.y + control.height / 2.0)
+  settle()
+}
+
+test "a double click on the story's × shows the whole window, where a click works again" {
+  set_time_limit(120s)
+  tab = open_chain(1440, 900)
+  click_twice(tab, "Back to the whole window")
+  expect serial(tab) is none and tab.is_disabled("Zoom out")
+  click_window(tab, 1000.0, 300.0)
+  settle()
+  expect serial(tab) == "Trial 11964"
+}
+
+test "a double click that closes their hearts keeps the chain" {
+  set_time_limit(120s)
+  tab = open_chain(1024, 768)
+  tab.click("Their hearts")
+  wait(1s)
+  click_twice(tab, "Close")
+  expect tab.count(css("dialog")) == 0 and is_in_chain(tab)
+}
+
+test "a double click that closes the jury opens no story" {
+  set_time_limit(120s)
+  tab = open_sized("/", 1440, 900)
+  tab.click("Meet the jury")
+  wait(1s)
+  click_twice(tab, "Close")
+  expect tab.count(css("dialog")) == 0 and serial(tab) is none
 }
