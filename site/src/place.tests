@@ -198,3 +198,68 @@ test "a double click that closes the jury opens no story" {
   click_twice(tab, "Close")
   expect tab.count(css("dialog")) == 0 and serial(tab) is none
 }
+
+// Shows the whole window by a key, which is never ignored, and then tries to open a story.
+fn glass_takes_click(tab: BrowserTab) -> Bool {
+  tab.press_in(css("canvas"), "0")
+  click_window(tab, 552.0, 270.0)
+  wait(10ms)
+  serial(tab) is not none
+}
+
+test "whichever button closes a story or a sheet, the glass then ignores a click" {
+  set_time_limit(400s)
+  tab = open_sized("/", 1280, 800)
+  tab.set_reduced_motion(true)
+  var pressed = 0, closers = 0
+  loop {
+    tab.visit("/?trial=93002")
+    choose_fog(tab)
+    wait(1s)
+    buttons = tab.bounding_boxes(css("button:not(.choice, [role=tab])"))
+    button = buttons.get(pressed) else break
+    click_window(tab, button.x + button.width / 2.0, button.y + button.height / 2.0)
+    pressed += 1
+    opened_sheet = tab.count(css("dialog")) == 1
+    if opened_sheet {
+      wait(1s)
+      tab.click("Close")
+    }
+
+    wait(480ms)
+    has_closed = opened_sheet or serial(tab) != "Trial 93022"
+    expect glass_takes_click(tab) == not has_closed
+    if has_closed {
+      closers += 1
+      wait(40ms)
+      expect glass_takes_click(tab)
+    }
+  }
+
+  // Of them all, only "Zoom in" and "What if…" close nothing.
+  expect (pressed, closers) == (15, 13)
+}
+
+test "a click outside a sheet has its half second too, and Escape has none" {
+  set_time_limit(120s)
+  tab = open_sized("/?trial=93002", 1280, 800)
+  tab.set_reduced_motion(true)
+  tab.click(each("Their hearts", "Meet the jury"))
+  wait(1s)
+  sheet = tab.bounding_box(css("dialog"))
+  tab.point_at(css("dialog"), -20.0, sheet.height / 2.0)
+  tab.pointer_down()
+  tab.pointer_up()
+  expect tab.count(css("dialog")) == 0 and not glass_takes_click(tab)
+
+  wait(1s)
+  tab.click("Meet the jury")
+  wait(1s)
+  tab.press("escape")
+  expect glass_takes_click(tab)
+
+  wait(1s)
+  tab.press("escape")
+  wait(10ms)
+  expect serial(tab) is none and glass_takes_click(tab)
+}
