@@ -6,6 +6,7 @@ import ./art/scene { bust }
 import ./court/jury { Feeling, Juror, Jury }
 import ./court/moments { Glimpse, moments_of }
 import ./court/trial { Factor, Trial }
+import ./visit
 
 table sketch_of(juror: Juror) -> Str {
   :odo     => "A devout trader. It was his bread."
@@ -70,7 +71,14 @@ pub view TheirHearts(trial: Trial, ...button) {
 
 // A story is a live region, which would otherwise read out all nine hearts at each moment.
 view Sheet(title: Str, on.close, children: view()) {
-  <Dialog class="light sheet-of-hearts" aria-label={title} aria-live="off" on.close={on.close()}>
+  <Dialog
+    class="light sheet-of-hearts"
+    aria-label={title}
+    aria-live="off"
+    on.close={on.close()}
+    // This hears the click that closes the sheet, whether it's on "Close" or outside.
+    on.click={visit.ignore_taps()}
+  >
     <header>
       <h2>{title}</h2>
       <button class="small" on.click={on.close()}>"Close"</button>

@@ -81,7 +81,21 @@ pub fn settle() {
   if @outlook.phase is :gliding(goal) { glide(goal, pause: 300ms) }
 }
 
-pub fn open(trial: Trial) { glide(:close_up(Subject(trial, @glazing))) }
+// Whatever a click closes may leave the glass under the pointer, for a quick second click to hit.
+pub action ignore_taps() {
+  restart if running
+
+  await sleep(500ms)
+}
+
+// Every button sets off through this, since a story closes as a glide to anywhere else starts.
+fn glide_by_button(goal: Goal) {
+  was_open = @told is not none
+  glide(goal)
+  if was_open and @told is none { ignore_taps() }
+}
+
+fn open(trial: Trial) { glide_by_button(:close_up(Subject(trial, @glazing))) }
 
 // No filter is ever empty, since every combination has been tried.
 pub fn open_at_random() {
@@ -89,22 +103,13 @@ pub fn open_at_random() {
   open(lit[Random.below(lit.size)])
 }
 
-// A story closes as its glide starts, so a quick second click on its button lands on the glass.
-action ignore_taps() {
-  restart if running
-
-  await sleep(500ms)
-}
-
 pub fn step_to(trial: Trial) {
-  ignore_taps()
   @outlook.intend(:step(trial))
   open(trial)
 }
 
 pub fn undo() {
   earlier = @way_back else return
-  ignore_taps()
   @outlook.intend(:undo)
   open(earlier)
 }
@@ -117,7 +122,7 @@ fn aimed_at(pixel: Point) -> Trial? {
 }
 
 pub fn open_at(pixel: Point) {
-  if aimed_at(pixel) is some(trial) { open(trial) }
+  if aimed_at(pixel) is some(trial) { glide(:close_up(Subject(trial, @glazing))) }
 }
 
 // A caption names the trial that a click would open. Stone and ornaments have none.
@@ -127,9 +132,11 @@ pub fn captioned_at(pixel: Point) -> Trial? {
 
 pub fn open_nearest() { glide(:close_up(@outlook.nearest_subject(@glazing))) }
 
-pub fn show_all() { glide(:whole_window) }
+pub fn show_all() { glide_by_button(:whole_window) }
 
-pub fn zoom_by(growth: F64) { glide(@outlook.goal_of_zoom(growth, @glazing)) }
+pub fn show_all_by_key() { glide(:whole_window) }
+
+pub fn zoom_by(growth: F64) { glide_by_button(@outlook.goal_of_zoom(growth, @glazing)) }
 
 // A key that's held repeats too quickly for a glide to get going.
 pub fn zoom_at_once(growth: F64) {
