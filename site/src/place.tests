@@ -2,7 +2,7 @@
 import random
 import test_tabs { BrowserTab, css, open_blank_tab, wait }
 import ./court/trial { Trial }
-import ./helpers { settle }
+import ./helpers { pinch, settle }
 import ./rose/camera { Frame }
 import ./rose/geometry { Bounds, Point }
 import ./rose/glazing { Glazing }
@@ -262,4 +262,44 @@ test "a click outside a sheet has its half second too, and Escape has none" {
   tab.press("escape")
   wait(10ms)
   expect serial(tab) is none and glass_takes_click(tab)
+}
+
+// A test's wheel only turns over the middle of the canvas, so a pinch does the aimed zooming here.
+// This is how much one notch of the wheel magnifies.
+const notch = 1.35
+
+fn scroll_sideways(tab: BrowserTab, pixels: F64) { tab.scroll_by(css("canvas"), pixels, 0.0) }
+
+test "a sideways scroll keeps the chain, after backing away from its scene" {
+  set_time_limit(120s)
+  (x, y) = each((500.0, 400.0), (1300.0, 200.0))
+  tab = open_chain(1440, 900)
+  hold_pinch(tab, on_canvas(tab, x, y), 200.0, 200.0 / (notch * notch * notch))
+  lift_both(tab)
+  settle()
+  expect is_in_chain(tab)
+  scroll_sideways(tab, 1.0)
+  settle()
+  expect is_in_chain(tab)
+}
+
+test "a sideways scroll keeps the story that was zoomed in on" {
+  set_time_limit(120s)
+  tab = open_sized("/", 1440, 900)
+  for _ in 0..2 { pinch(tab, on_canvas(tab, 1000.0, 300.0), notch.pow(8.0)) }
+  expect serial(tab) == "Trial 11964"
+  scroll_sideways(tab, 1.0)
+  settle()
+  expect serial(tab) == "Trial 11964"
+}
+
+test "a step arrives through a sideways scroll" {
+  set_time_limit(120s)
+  tab = open_sized("/?trial=93002", 1440, 900)
+  choose_fog(tab)
+  wait(500ms)
+  expect serial(tab) is none
+  scroll_sideways(tab, 1.0)
+  settle()
+  expect is_in_chain(tab)
 }
