@@ -1,6 +1,6 @@
 // Input that the reader didn't mean never costs them their place.
 import random
-import test_tabs { BrowserTab, css, open_blank_tab, wait }
+import test_tabs { BrowserTab, TestColor, css, open_blank_tab, wait }
 import ./court/trial { Trial }
 import ./helpers { pinch, settle }
 import ./rose/camera { Frame }
@@ -302,4 +302,65 @@ test "a step arrives through a sideways scroll" {
   scroll_sideways(tab, 1.0)
   settle()
   expect is_in_chain(tab)
+}
+
+type Deed = what_if | undo | wheel_in | wheel_out | arrow | drag | enter | escape | rest
+
+// `stray` is how far the wheel also goes sideways.
+fn perform(tab: BrowserTab, deed: Deed, stray: F64) {
+  canvas = css("canvas")
+  match deed {
+    :what_if => if serial(tab) is not none {
+      tab.click("What if…")
+      tab.click(css(".factors > li:first-child .what-if:nth-of-type(2)"))
+    }
+    :undo => for label in ["Undo", back] {
+      if tab.is_visible(label) { tab.click(label) }
+    }
+    :wheel_in => tab.scroll_by(canvas, stray, -100.0)
+    :wheel_out => tab.scroll_by(canvas, stray, 100.0)
+    :arrow => for _ in 0..3 { tab.press_in(canvas, "up") }
+    :drag => {
+      tab.point_at(canvas, 464.0, 235.0)
+      tab.pointer_down()
+      tab.point_at(canvas, 400.0, 400.0)
+      tab.pointer_up()
+    }
+    :enter => tab.press_in(canvas, "enter")
+    :escape => tab.press_in(canvas, "escape")
+    :rest => wait(1s)
+  }
+}
+
+// All of the words, and a row of the glass.
+fn look_of(tab: BrowserTab) -> (Text, List<TestColor>) {
+  tab.point_at(css("canvas"), 464.0, 400.0)
+  (
+    tab.screen(),
+    List.filled_by(8, at => tab.color_at(css("canvas"), 120.0 + 90.0 * F64(at), 300.0)),
+  )
+}
+
+// Does each deed three times, in an order that's always the same, and looks after each one.
+fn wander(is_shaky: Bool) -> List<(Text, List<TestColor>)> {
+  tab = open_chain(1280, 800)
+  var rng = random.new(1386), deeds = Deed.all.flat_map(deed => [deed; 3])
+  rng.shuffle(edit deeds)
+  var looks = List<(Text, List<TestColor>)>()
+  for deed in deeds {
+    stray = [1.0, -1.0, 40.0, -600.0][rng.below(4)]
+    perform(tab, deed, if is_shaky { stray } else { 0.0 })
+    if is_shaky { scroll_sideways(tab, stray) }
+    wait(if rng.chance(0.5) { 250ms } else { 2s })
+    looks.push(look_of(tab))
+  }
+
+  tab.close()
+  looks
+}
+
+test "a visit goes just the same with sideways scrolls all through it" {
+  set_time_limit(400s)
+  (steady, shaky) = (wander(is_shaky: false), wander(is_shaky: true))
+  for at, look in steady { expect shaky[at] == look }
 }
