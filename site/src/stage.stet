@@ -70,6 +70,15 @@ fn steer_by_key(event: KeyEvent) {
   if motion.scale == 1.0 { visit.steer(motion) } else { visit.zoom_at_once(motion.scale) }
 }
 
+fn steer_by_wheel(event: PointerEvent) {
+  // The browser mustn't have even a sideways scroll, which it could take for a swipe to go back.
+  event.prevent_default()
+  motion = gestures.wheel(event, always_zooms: true)
+  if motion.scale == 1.0 { return }
+  visit.steer(motion)
+  visit.settle()
+}
+
 pub view Stage() {
   var pointers = gestures.Pointers.new()
   var taps = gestures.Taps.new()
@@ -125,11 +134,7 @@ pub view Stage() {
       on.pointerleave={@mouse = none}
       on.pointerup={lift(event)}
       on.pointercancel={cancel(event)}
-      on.wheel={
-        event.prevent_default()
-        visit.steer(gestures.wheel(event, always_zooms: true))
-        visit.settle()
-      }
+      on.wheel={steer_by_wheel(event)}
       on.keydown={steer_by_key(event)}
     ></canvas>
     if @pointed_at is some(trial) and visit.told != trial {
