@@ -50,9 +50,18 @@ action measure_on_each_screen(canvas: HTMLCanvasElement) {
   }
 }
 
-fn keep_painted(canvas: HTMLCanvasElement) {
+fn mount(canvas: HTMLCanvasElement) {
   measure_on_each_screen(canvas)
   ResizeObserver(_ => measure(canvas)).observe(canvas)
+  keep_painted(canvas)
+
+  // When the browser restarts its graphics, it wipes every picture that the painter has kept too.
+  canvas.on_contextrestored(_ => keep_painted(canvas))
+}
+
+action keep_painted(canvas: HTMLCanvasElement) {
+  restart if running
+
   var painter = Painter(canvas, visit.glazing)
   loop {
     _ = await Window.next_frame()
@@ -128,7 +137,7 @@ pub view Stage() {
       tabindex="0"
       role="img"
       aria-label="The rose window. The arrow keys move it, plus and minus zoom, and Enter opens a trial."
-      on.mount={await keep_painted(element)}
+      on.mount={mount(element)}
       on.pointerdown={press(event)}
       on.pointermove={move(event)}
       on.pointerleave={@mouse = none}
