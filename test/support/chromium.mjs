@@ -1,6 +1,7 @@
 // Drives the built site in Chromium, in real time, for what a page test can't do to a browser.
 import { spawn } from "node:child_process"
-import { existsSync, mkdtempSync, readFileSync, rmSync } from "node:fs"
+import { existsSync, mkdtempSync, readFileSync } from "node:fs"
+import { rm } from "node:fs/promises"
 import { createServer } from "node:http"
 import { tmpdir } from "node:os"
 import { extname, join } from "node:path"
@@ -44,7 +45,9 @@ export async function withTab(steps) {
     browser.kill()
     await exited
     server.close()
-    rmSync(profile, { recursive: true, force: true, maxRetries: 5 })
+
+    // Chromium's helpers go on writing here for a moment after it has gone.
+    await rm(profile, { recursive: true, force: true, maxRetries: 20 })
   }
 }
 
@@ -147,7 +150,7 @@ class Tab {
     )
   }
 
-  // Waits until the page has stopped asking for frames, however slow they are.
+  // Waits until the page has stopped asking for frames, and its styles have stopped changing.
   finishPainting() {
     return this.run(async () => {
       const request = requestAnimationFrame
@@ -158,6 +161,7 @@ class Tab {
       }
       while (quietFrames++ < 5) await new Promise(request)
       window.requestAnimationFrame = request
+      await Promise.allSettled(document.getAnimations().map(animation => animation.finished))
     })
   }
 
