@@ -29,6 +29,17 @@ export class Picture {
 
     return colors
   }
+
+  colorAt(x, y) {
+    const [left, top] = [Math.floor(x), Math.floor(y)]
+    return this.colorsIn({ left, top, right: left + 1, bottom: top + 1 })[0]
+  }
+
+  // The contrast between the lightest and the darkest pixel in a box.
+  contrastIn(box) {
+    const colors = this.colorsIn(box).sort((one, other) => luminance(one) - luminance(other))
+    return contrast(colors[0], colors.at(-1))
+  }
 }
 
 // Each row of a PNG begins by saying how its bytes were guessed from their neighbors.
@@ -56,3 +67,16 @@ const guesses = [
     return [above, corner].reduce((best, byte) => (error(byte) < error(best) ? byte : best), left)
   },
 ]
+
+// The WCAG's ratio, which runs from 1 for the same lightness to 21 for black and white.
+export function contrast(one, other) {
+  const [darker, lighter] = [luminance(one), luminance(other)].sort((a, b) => a - b)
+  return (lighter + 0.05) / (darker + 0.05)
+}
+
+function luminance(color) {
+  const [red, green, blue] = color
+    .map(byte => byte / 255)
+    .map(level => (level <= 0.04045 ? level / 12.92 : ((level + 0.055) / 1.055) ** 2.4))
+  return 0.2126 * red + 0.7152 * green + 0.0722 * blue
+}
