@@ -41,3 +41,13 @@ body { margin: 0; background: var(--night) }
   .acts > li { padding-block: 0.6rem; border-top: 1px solid #c9b68c }
   .acts > li + li { border-inline-start: 0 }
 }
+
+/* The look doesn't force colors on what's chosen, so ours would show there on the wrong ground. */
+@media (forced-colors: active) {
+  [aria-pressed=true], [aria-selected=true] {
+    background: Highlight !important;
+    color: HighlightText !important;
+    outline-color: HighlightText !important;
+    outline-offset: -4px !important;
+  }
+}

@@ -55,3 +55,11 @@ section :global([role=tabpanel]) { display: block; margin: 0; padding: 0.4rem 0 
 @media (pointer: coarse) {
   .choice { min-height: 2.5rem }
 }
+
+/* A bar takes the color of its row's words, whether or not that's picked. */
+@media (forced-colors: active) {
+  .choice { color: ButtonText }
+  .bar { outline: 1px solid; background: none; forced-color-adjust: none }
+  .bar span { background: currentColor }
+  .share { color: inherit }
+}

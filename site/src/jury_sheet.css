@@ -102,3 +102,8 @@ svg {
   .room { display: block }
   .why { margin-top: 0.25rem }
 }
+
+/* Forced colors would drop the bars' gradient and the rings' shadow. */
+@media (forced-colors: active) {
+  .feeling :is(i, em) { color: CanvasText; forced-color-adjust: none }
+}

@@ -43,3 +43,8 @@ canvas:active { cursor: grabbing }
   .corner :global(button:is(:disabled, [aria-disabled=true])) { visibility: hidden }
   .hint span { display: none }
 }
+
+/* Forced colors drop the gradient, and on a narrow screen the filters scroll under this. */
+@media (forced-colors: active) {
+  .stage { background: Canvas }
+}

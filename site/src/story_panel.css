@@ -123,3 +123,10 @@ blockquote {
 @media (prefers-reduced-motion: reduce) {
   article { animation: none }
 }
+
+/* Forced colors drop gradients and shadows. A hand is filled for mercy, and otherwise hollow. */
+@media (forced-colors: active) {
+  article { background: Canvas }
+  .hands i { border: 1px solid CanvasText; background: Canvas }
+  .hands .merciful { background: CanvasText }
+}
