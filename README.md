@@ -4,10 +4,11 @@ Mirabelle the sow has eaten the feast-day bread, and may be banished from Perrin
 
 It's written in Stet, whose pages are experimental. It has only been tried in Chromium.
 
-    stet run --watch    # serves the page, and prints its address
-    stet test           # needs Node 22.15 or later, and Chromium
+    stet run --watch     # serves the page, and prints its address
+    stet test            # needs Node 22.15 or later, and Chromium
+    stet test --scripts  # also restarts Chromium's graphics, and forces its colors
     stet prove
-    stet release        # writes the site to site/dist
+    stet release         # writes the site to site/dist
 
 ## Using it
 
@@ -31,11 +32,26 @@ Each great petal is a judge, and each of its ten openings a witness. In an openi
 
 - **"What if…"** is under every story. It lists each factor's ten choices, marks the trial's own, and gives the votes for mercy with just one of the other 45 in its place. A house marks those that send her home. The filter has no part in it.
 - **Steps form a chain,** of any length. A what-if, a rescue and the nearest mercy are each a step, even to a trial that's already in the chain. "Undo" goes back one, and reads "Back to the sad ending" where that step led from a banishment to an acquittal. Going back ignores the filter.
-- **A click or tap on the glass does nothing for half a second** after a step or an undo is chosen, and there's no caption meanwhile. It's timed by its release, and isn't the first half of a double click. Drags, the wheel and the keys work throughout.
 - **A step or an undo counts when its story opens,** by the glide or by hand after an interruption. Only the one that was chosen last is waited for. Any other story ends the chain, even in passing, and so does a reload. Closing and reopening the same story doesn't.
 - **A story is compared with the one before it** in the chain. Each changed choice is marked, and any other act whose event differs, if only in its words, is marked "Went differently". Either mark opens the old act's words. A count that differs also gives the old one, and a line names the votes that were won and lost.
 - **"Their hearts"** opens at the vote, and has six moments: dawn, and after each act. Each shows every feeling and vote, how far the act really moved each feeling, and the room's totals and mood.
 - **The room's mood** is the greatest of its three totals: hunger, grudge and affection. Ties go to grudge, and then hunger. The mood after the witness can change what comes of the advocate's speech, and the mood after that speech can change what comes of the pig's antic.
+
+## Keeping the reader's place, and keeping it in sight
+
+- **The finger that's left from a pinch moves the glass, but opens no story,** however far it goes. The open story stays until its scene leaves the canvas. A drag that begins with one finger opens whichever scene it centers.
+- **A click or tap on the glass does nothing for half a second** after a step or an undo is chosen, or a button or a click outside closes a story or a sheet. Besides the × and "Close", that can be "Show all", "Zoom out", "Hear a trial" or a vein, but not Escape. There's no caption meanwhile. The click is timed by its release, and isn't the first half of a double click. Drags, the wheel and the keys work throughout.
+- **A scroll that's only sideways does nothing.** One that also goes up or down zooms.
+- **After the browser restarts its graphics,** the glass and the scenes come back by themselves. The view, the story, the chain and the filter stay as they were.
+- **With forced colors,** as in high contrast, the words, bars and buttons take the reader's colors, and the glass keeps its own. A hand is filled for mercy, and hollow for banishment.
+
+These are limits:
+- A vein of mercy shows the whole window, and abandons a step.
+- A zoom during a glide goes to the nearest shard, which may not be the one that was chosen.
+- A reload during a glide may lose the trial.
+- A third quick click on the glass counts as a new one.
+- On a phone, the filters stand in the story's place during a glide, and can be tapped after the half second.
+- While two fingers are down, any spread between them zooms in, and opens the shard that it's aimed at.
 
 ## The rules that it keeps
 
@@ -56,11 +72,14 @@ The proofs are about the functions that work out each answer. These gaps apply t
 | What's on offer matches the filter, and no matching rescue is left out. | The listed rescues are exactly those that match, and the hidden ones are the rest. A filter never reorders them, and with no filter none is hidden. The nearest mercy is the matching acquittal that takes the fewest changes, with ties going to the lowest number. There's none only when no acquittal matches. | The rescues' order. That the answer follows the filter, leaves it alone, and is worded truly. That a step still arrives if it's filtered out on the way. That it works by keyboard on four screens. |
 | A story belongs to the scene above it. | A glide to anywhere else closes the story, and a glide to a trial opens that trial's. A resize keeps the open story. No story stays open once a gesture or a glide has moved its scene off the canvas. If a gesture ends with the scene's middle under the story, a glide sets off to bring it out. Zooming near enough by a key always opens a story. Zooming in by the wheel or a pinch opens the shard that's aimed at, once its scene is near enough and in sight, and never another. | Where each scene is, and whether it's on the canvas, which the proofs rely on. That a resize centers the scene again. That zooming out a little keeps the story. That long stories fit, that a phone scrolls to the story, and that a click opens the trial in the caption. |
 | A what-if differs in just one thing, and its votes are those found on arrival. | Each factor lists its ten choices in order. One is the trial itself, and the others differ from it in just that factor. Each has the votes and the verdict of its own simulation. | That choosing one glides to it, with or without a filter. |
-| Going back leads to where the reader came from. | A step adds the story that was left to the chain, and an undo takes it off again. Each counts when its story opens. Reopening the same story changes nothing, and opening any other ends the chain. The button reads "Back to the sad ending" just after a step from a banishment to an acquittal. | That the chain outlasts an interrupted glide. That a reload ends it. That a click on the glass is ignored for half a second after a step or an undo. |
+| Going back leads to where the reader came from. | A step adds the story that was left to the chain, and an undo takes it off again. Each counts when its story opens. Reopening the same story changes nothing, and opening any other ends the chain. The button reads "Back to the sad ending" just after a step from a banishment to an acquittal. | That the chain outlasts an interrupted glide. That a reload ends it. |
 | A comparison is true and complete. | A story is compared with the one that going back leads to, and with no other. An act is marked as changed just when its choice differs, and otherwise as going differently just when its event does. The old words and counts are the earlier story's. The votes won and lost are exactly those that differ. | That the page shows it, for six steps and after undoing. |
 | The hearts and mood at each moment are those that the simulation used. | The six moments are dawn and the end of each act, and the last has the hearts that voted. Each change is measured from the moment before. The totals and the mood are right, and the moods before the speech and the antic are the ones that decided them. | That the page shows them, for four trials. |
+| Letting go of a pinch, scrolling only sideways or double-clicking a closing button never opens another story or ends the chain. | The move that a pinch's last finger makes opens no story and leaves the chain alone. It keeps the open story just while that scene is on the canvas. | That the page knows that finger from a drag. That a sideways scroll does nothing. That a click on the glass is ignored for half a second after a step, an undo or a click that closes. |
+| Whenever the browser can draw, the window comes to show its glass, and an open story its own scene. | Nothing. | That the page has the same pixels after a restart of Chromium's graphics as without one, in thirteen views. |
+| The page can be read with forced colors. | Nothing. | The contrast of the words and shapes on seven screens, in Chromium's own light and dark colors. |
 
-**Nothing proves that a story changes only when the reader means it to.** A drag, an arrow key or a sideways scroll opens whichever scene is centered above the story, even if the open one is still in view. That ends the chain, and so can a double click on a closing button. REVIEWS.md has the cases.
+**Nothing proves that a story changes only when the reader means it to.** A drag or an arrow key opens whichever scene is centered above the story, even if the open one is still in view, and that ends the chain.
 
 The brief leaves these open, and they were decided so:
 - A judge has no vote, and sways the villagers like anything else. A villager who's evenly torn votes to banish.
@@ -70,11 +89,11 @@ The brief leaves these open, and they were decided so:
 - A click within twelve pixels of lit glass opens that, and the caption names it too. A click on the stone opens the nearest shard, but the wheel and a pinch go just where they're aimed.
 - A story takes at most half of a wide screen's height, and scrolls if it needs more.
 - A gesture may push a scene under its own story, and it slides back out afterward. The arrow keys leave it where it is, so that slow presses can reach the next scene.
-- A click on the glass counts even during a glide, apart from the half second after a step or an undo is chosen.
+- A click on the glass counts even during a glide, apart from the half second after a step, an undo or a click that closes.
 
 ## The code
 
-It's all in site/src. The first three folders have no vars or views.
+It's all in site/src, apart from the scripts in test/, which drive Chromium for what a page test can't do. The first three folders have no vars or views.
 
 | | |
 |-|-|

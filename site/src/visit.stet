@@ -121,6 +121,7 @@ fn aimed_at(pixel: Point) -> Trial? {
   @glazing.aimed_at(point, tap_reach / @camera.scale(@frame), @filter)
 }
 
+// A click on the glass has no half second after it, since the stage tells a double click by itself.
 pub fn open_at(pixel: Point) {
   if aimed_at(pixel) is some(trial) { glide(:close_up(Subject(trial, @glazing))) }
 }
