@@ -1,5 +1,5 @@
 import test_tabs { BrowserTab, css, wait }
-import ./helpers { open_window, pinch, settle }
+import ./helpers { ask, back, open_window, pinch, wait_until_still }
 import ./rose/geometry { Point }
 
 with test_tabs
@@ -11,7 +11,7 @@ test "a trial heard at random is a lit one, even if the button is pressed twice"
   tab.click("Hear a trial")
   wait(500ms)
   tab.click("Hear a trial")
-  settle()
+  wait_until_still()
   expect tab.texts(css("article h3"))[3..] == ["The minstrel", "She sings"]
 }
 
@@ -30,7 +30,7 @@ test "on a phone, the story begins just beneath the scene, and nothing spills si
   tab.resize(360, 740)
   tab.click("A miracle")
   tab.click("Hear a trial")
-  settle()
+  wait_until_still()
   expect begins_beneath_scene(tab)
   expect not tab.overflows_horizontally(css("html"))
 }
@@ -48,7 +48,7 @@ test "on a phone that's scrolled down to the filters, dragging to a scene brings
   tab.finger_down(css("canvas"), 350.0, 180.0)
   tab.finger_move(css("canvas"), 10.0, 180.0)
   tab.finger_up()
-  settle()
+  wait_until_still()
   expect tab.texts(css(".serial")) == ["Trial 93101"]
   expect begins_beneath_scene(tab)
 }
@@ -71,7 +71,7 @@ test "on a narrow screen, a story begins beneath its scene however it was reache
       :arrows => for _ in 0..5 { tab.press("up") }
     }
 
-    settle()
+    wait_until_still()
     expect tab.count(css("article")) == 1 and tab.texts(css(".serial")) != before
     expect begins_beneath_scene(tab)
   }
@@ -102,7 +102,7 @@ test "in a narrow window, going back up the filters doesn't take the focus under
 test "every control of the story and the filters is in sight while it has the focus" {
   set_time_limit(240s)
   tab = open_window("/?trial=93002")
-  tab.click("What might have saved her?")
+  tab.click(ask)
   for (width, height) in [(800, 700), (360, 740), (640, 400), (1280, 500)] {
     tab.resize(width, height)
     for (first, key, last) in [
@@ -195,7 +195,7 @@ test "on four screens, a what-if can be tried, compared and undone by the keyboa
   expect tab.bounding_box(css("article h2")).height < 35.0
 
   press_by_keys(tab, "Undo", height, key: "shift+tab")
-  press_by_keys(tab, "Back to the sad ending", height)
+  press_by_keys(tab, back, height)
   expect tab.address() == "/?trial=93002"
 
   press_by_keys(tab, "Their hearts", height)
@@ -220,8 +220,8 @@ test "on four screens, the rescues can be filtered and followed by the keyboard 
   tab = open_window("/?trial=93002")
   tab.set_reduced_motion(true)
   tab.resize(width, height)
-  tab.focus("What might have saved her?")
-  press_by_keys(tab, "What might have saved her?", height)
+  tab.focus(ask)
+  press_by_keys(tab, ask, height)
 
   filter_by_keys(tab, css(".choice", showing: "Fog"))
   expect tab.texts(css(".rescue")) == ["Fog"]
@@ -238,7 +238,7 @@ test "on four screens, the rescues can be filtered and followed by the keyboard 
   expect width > 390 or not button.overlaps(tab.bounding_box(css("canvas")))
   press_by_keys(tab, mercy, height)
   expect tab.address() == "/?trial=03162" and shows_foot_of_scene(tab)
-  press_by_keys(tab, "Back to the sad ending", height)
+  press_by_keys(tab, back, height)
   expect tab.address() == "/?trial=93002"
 }
 
@@ -246,7 +246,7 @@ test "on a phone, a filter stays under the finger while the answer above it shri
   set_time_limit(120s)
   tab = open_window("/?trial=93002")
   tab.resize(390, 800)
-  tab.tap("What might have saved her?")
+  tab.tap(ask)
   hail = css(".choice", showing: "Hail")
   tab.hover(hail)
   before = tab.bounding_box(hail)

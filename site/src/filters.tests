@@ -1,26 +1,21 @@
 import test_tabs { BrowserTab, css, role }
 import ./court/hearing { hold }
 import ./court/trial { Trial }
-import ./helpers { glow_at, open_window, pixel_over, settle, pinch }
+import ./helpers { glow_at, open_window, pinch, pixel_over, toggle_picks, wait_until_still }
 
 with test_tabs
-
-fn pick(tab: BrowserTab, factor: Factor, label: Str) {
-  tab.click(role(:tab, factor.label))
-  tab.click(css(".choice .name", text: label))
-}
 
 // These figures were counted by a separate script, from a printout of every trial's votes.
 test "the count and the shares follow the filter" {
   tab = open_window()
   expect tab.texts(css(".count")) == ["She goes home in 13,137 of 100,000 trials"]
   expect tab.texts(css(".share")).join(" ") == "11% 31% 16% 6% 10% 8% 3% 12% 15% 20%"
-  pick(tab, :weather, "Rain")
+  toggle_picks(tab, :weather, ["Rain"])
   expect tab.texts(css(".count")) == ["She goes home in 3,102 of 10,000 trials"]
-  pick(tab, :weather, "Hail")
+  toggle_picks(tab, :weather, ["Hail"])
   expect tab.texts(css(".count")) == ["She goes home in 3,437 of 20,000 trials"]
   tab.click("Remove Hail")
-  pick(tab, :antic, "She falls asleep")
+  toggle_picks(tab, :antic, ["She falls asleep"])
   expect tab.texts(css(".count")) == ["She goes home in 608 of 1,000 trials"]
   expect tab.texts(css(".share")).join(" ") == "1% 33% 15% 61% 61% 8% 16% 38% 48% 29%"
   tab.click("Light it all")
@@ -45,10 +40,10 @@ test "each bar is as long as its share, given the other factors' picks" {
   set_time_limit(120s)
   tab = open_window()
   tab.click("A wet nap")
-  pick(tab, :weather, "Hail")
+  toggle_picks(tab, :weather, ["Hail"])
   for factor in Factor.all {
     tab.click(role(:tab, factor.label))
-    settle()
+    wait_until_still()
     for choice, share in shares_in_a_wet_nap(factor) {
       row = ".choice:nth-of-type({choice + 1})"
       expect tab.texts(css("{row} .name")) == [factor.label_of(choice)]
@@ -71,10 +66,13 @@ test "each bar is as long as its share, given the other factors' picks" {
 test "five picks leave one trial, which is the one that's heard" {
   set_time_limit(120s)
   tab = open_window()
-  for factor in Factor.all { pick(tab, factor, Trial.numbered(92_417).label(factor)) }
+  for factor in Factor.all {
+    toggle_picks(tab, factor, [Trial.numbered(92_417).label(factor)])
+  }
+
   expect tab.texts(css(".count")) == ["She goes home in 1 of 1 trial"]
   tab.click("Hear a trial")
-  settle()
+  wait_until_still()
   expect tab.texts(css(".serial")) == ["Trial 92417"]
 }
 
@@ -83,23 +81,23 @@ test "a filter dims the other glass, and leaves its own alight" {
   tab = open_window()
   (pixel, trial) = pixel_over(tab, true)
   pinch(tab, pixel, each(7.0, 12.0))  // One view is made of tiles, and the other isn't.
-  pick(tab, :weather, Factor.weather.label_of((trial.choice(:weather) + 1) % 10))
-  settle()
+  toggle_picks(tab, :weather, [Factor.weather.label_of((trial.choice(:weather) + 1) % 10)])
+  wait_until_still()
   expect glow_at(tab, pixel) == :dark
-  pick(tab, :weather, trial.weather.label)
-  settle()
+  toggle_picks(tab, :weather, [trial.weather.label])
+  wait_until_still()
   expect glow_at(tab, pixel) == :gold
 }
 
 test "a vein sets the filter and gives its cause, and is recognized when it's found by hand" {
   tab = open_window()
-  pick(tab, :judge, "The Bishop")
+  toggle_picks(tab, :judge, ["The Bishop"])
   tab.click("A wet nap")
   expect tab.texts(css(".pick")) == ["Rain", "She falls asleep"]
   expect tab.texts(css(".count")) == ["She goes home in 608 of 1,000 trials"]
   tab.click("A wet nap")
   expect tab.count(css(".pick")) == 0 and not tab.has_text(css(".cause"), "Rain eases")
-  pick(tab, :antic, "She falls asleep")
-  pick(tab, :weather, "Rain")
+  toggle_picks(tab, :antic, ["She falls asleep"])
+  toggle_picks(tab, :weather, ["Rain"])
   expect tab.has_text(css(".cause"), "Rain eases")
 }

@@ -2,7 +2,7 @@
 import test_tabs { BrowserTab, css }
 import ./court/hearing { hold }
 import ./court/trial { Trial }
-import ./helpers { Glow, frame_of, glow_at, open_window, pinch, settle }
+import ./helpers { Glow, frame_of, glow_at, open_window, pinch, wait_until_still }
 import ./rose/camera { Camera }
 import ./rose/geometry { Bounds, Point }
 import ./rose/glazing { Glazing }
@@ -46,7 +46,7 @@ fn miscolored(tab: BrowserTab, shards: [Sample]) -> List<Int> {
 fn open_large_window() -> BrowserTab {
   tab = open_window()
   tab.resize(1952, 1600, pixel_ratio: 2.0)
-  settle()
+  wait_until_still()
   tab
 }
 
@@ -57,7 +57,7 @@ test "while the whole window shows, every opening is gold just where she goes ho
   expect shards.size > 750 and miscolored(tab, shards) == []
 
   tab.click(css(".choice .name", text: "Rain"))
-  settle()
+  wait_until_still()
   in_rain = samples(tab, Camera {}, trial => trial.weather is :rain)
   expect in_rain.size > 1100 and miscolored(tab, in_rain) == []
 }

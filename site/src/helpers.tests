@@ -1,38 +1,62 @@
 // What the page tests share: ways to aim at the window, and to read its glass.
-import test_tabs { BrowserTab, css, open_blank_tab, wait }
+import test_tabs { BrowserTab, css, open_blank_tab, role, wait }
 import ./court/hearing { hold }
 import ./court/trial { Factor, Trial }
 import ./rose/camera { Camera, Frame }
 import ./rose/geometry { Point }
 import ./rose/glazing { Glazing }
 
-pub fn open_window(address: Str = "/") -> BrowserTab {
+pub const ask = "What might have saved her?"
+pub const back = "Back to the sad ending"
+
+pub fn open_window(address: Str = "/", width: Int = 1280, height: Int = 800) -> BrowserTab {
   tab = open_blank_tab()
   tab.set_frame_rate(8)
+  tab.resize(width, height)
   tab.visit(address)
-  settle()
+  wait_until_still()
   tab
 }
 
 // Waits for any glide to end, and for every tile to be painted.
-pub fn settle() { wait(4s) }
+pub fn wait_until_still() { wait(4s) }
 
-// Takes a step from the open story, by the what-if that has this label.
-pub fn choose(tab: BrowserTab, label: Str) {
+// Sets off from the open story by the rescue that has this label, and doesn't wait to arrive.
+pub fn start_rescue(tab: BrowserTab, label: Str) {
+  tab.click(ask)
+  tab.click(css(".rescue", text: label))
+}
+
+// Takes a step from the open story by the what-if that has this label, and waits to arrive.
+pub fn take_what_if(tab: BrowserTab, label: Str) {
   tab.click("What if…")
   tab.click(css(".what-if span", text: label))
-  settle()
+  wait_until_still()
+}
+
+// Opens a chain of one step, from trial 93002 to the fog that saves her, in 93022.
+pub fn open_chain(width: Int = 1280, height: Int = 800) -> BrowserTab {
+  tab = open_window("/?trial=93002", width, height)
+  start_rescue(tab, "Fog")
+  wait_until_still()
+  tab
 }
 
 // Adds these choices of one factor to the filter, or takes them out.
 pub fn toggle_picks(tab: BrowserTab, factor: Factor, labels: [Str]) {
-  tab.click(css("[role=tab]", text: factor.label))
+  tab.click(role(:tab, factor.label))
   for label in labels { tab.click(css(".choice .name", text: label)) }
 }
 
 pub fn frame_of(tab: BrowserTab) -> Frame {
   box = tab.bounding_box(css("canvas"))
   Frame { width: box.width, height: box.height }
+}
+
+// The pixel of the canvas that's at this point of the browser's window.
+pub fn on_canvas(tab: BrowserTab, x: F64, y: F64) -> Point {
+  canvas = tab.bounding_box(css("canvas"))
+  Point(x - canvas.x, y - canvas.y)
 }
 
 // While all of the window shows, a shard is hardly larger than a pixel. This finds a pixel that's
@@ -60,19 +84,56 @@ pub fn click_at(tab: BrowserTab, pixel: Point) {
   tab.point_at(css("canvas"), pixel.x, pixel.y)
   tab.pointer_down()
   tab.pointer_up()
-  settle()
+  wait_until_still()
+}
+
+// Clicks a control, and then the glass that's in its place after each of the pauses. `stories` is
+// how many must be open meanwhile.
+pub fn click_through(
+  tab: BrowserTab,
+  target: Str,
+  pauses: [Duration],
+  by_finger: Bool = false,
+  stories: Int = 0,
+) {
+  control = tab.bounding_box(target)
+  pixel = on_canvas(tab, control.x + control.width / 2.0, control.y + control.height / 2.0)
+  if by_finger { tab.tap(target) } else { tab.click(target) }
+  for pause in pauses {
+    wait(pause)
+    expect tab.count(css("article")) == stories
+    if by_finger {
+      tab.finger_down(css("canvas"), pixel.x, pixel.y)
+      tab.finger_up()
+    } else {
+      tab.point_at(css("canvas"), pixel.x, pixel.y)
+      tab.pointer_down()
+      tab.pointer_up()
+    }
+  }
+
+  wait_until_still()
+}
+
+// Takes two level fingers from one gap to another, and leaves them down. Finger 1 is on the left.
+pub fn hold_pinch(tab: BrowserTab, middle: Point, from: F64, to: F64) {
+  canvas = css("canvas")
+  tab.finger_down(canvas, middle.x - from / 2.0, middle.y)
+  tab.finger_down(canvas, middle.x + from / 2.0, middle.y, finger: 2)
+  tab.finger_move(canvas, middle.x - to / 2.0, middle.y)
+  tab.finger_move(canvas, middle.x + to / 2.0, middle.y, finger: 2)
+}
+
+pub fn lift_both(tab: BrowserTab) {
+  tab.finger_up(finger: 2)
+  tab.finger_up()
 }
 
 // Spreads two fingers about a pixel. A test's wheel can only turn over the middle of the canvas.
 pub fn pinch(tab: BrowserTab, pixel: Point, growth: F64) {
-  canvas = css("canvas")
-  tab.finger_down(canvas, pixel.x - 10.0, pixel.y)
-  tab.finger_down(canvas, pixel.x + 10.0, pixel.y, finger: 2)
-  tab.finger_move(canvas, pixel.x - 10.0 * growth, pixel.y)
-  tab.finger_move(canvas, pixel.x + 10.0 * growth, pixel.y, finger: 2)
-  tab.finger_up()
-  tab.finger_up(finger: 2)
-  settle()
+  hold_pinch(tab, pixel, 20.0, 20.0 * growth)
+  lift_both(tab)
+  wait_until_still()
 }
 
 pub type Glow = gold | blue | dark

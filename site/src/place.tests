@@ -1,37 +1,17 @@
 // Input that the reader didn't mean never costs them their place.
 import random
-import test_tabs { BrowserTab, TestColor, css, open_blank_tab, wait }
+import test_tabs { BrowserTab, TestColor, css, wait }
 import ./court/trial { Trial }
-import ./helpers { pinch, settle }
+import ./helpers {
+  back, click_through, hold_pinch, lift_both, on_canvas, open_chain, open_window, pinch,
+  start_rescue, wait_until_still,
+}
 import ./rose/camera { Frame }
 import ./rose/geometry { Bounds, Point }
 import ./rose/glazing { Glazing }
 import ./rose/reading { close_up, reading_spot }
 
 with test_tabs
-
-const back = "Back to the sad ending"
-
-fn open_sized(address: Str, width: Int, height: Int) -> BrowserTab {
-  tab = open_blank_tab()
-  tab.set_frame_rate(8)
-  tab.resize(width, height)
-  tab.visit(address)
-  tab
-}
-
-// Sets off from trial 93002 to the fog that saves her, in 93022.
-fn choose_fog(tab: BrowserTab) {
-  tab.click("What might have saved her?")
-  tab.click(css(".rescue", text: "Fog"))
-}
-
-fn open_chain(width: Int, height: Int) -> BrowserTab {
-  tab = open_sized("/?trial=93002", width, height)
-  choose_fog(tab)
-  settle()
-  tab
-}
 
 fn serial(tab: BrowserTab) -> Text? { tab.texts(css(".serial")).first() }
 
@@ -40,38 +20,18 @@ fn is_in_chain(tab: BrowserTab) -> Bool {
   tab.address() == "/?trial=93022" and tab.is_visible(back)
 }
 
-// The pixel of the canvas that's at this point of the browser's window.
-fn on_canvas(tab: BrowserTab, x: F64, y: F64) -> Point {
-  canvas = tab.bounding_box(css("canvas"))
-  Point(x - canvas.x, y - canvas.y)
-}
-
-// Takes two level fingers from one gap to another, and leaves them down. Finger 1 is on the left.
-fn hold_pinch(tab: BrowserTab, middle: Point, from: F64, to: F64) {
-  canvas = css("canvas")
-  tab.finger_down(canvas, middle.x - from / 2.0, middle.y)
-  tab.finger_down(canvas, middle.x + from / 2.0, middle.y, finger: 2)
-  tab.finger_move(canvas, middle.x - to / 2.0, middle.y)
-  tab.finger_move(canvas, middle.x + to / 2.0, middle.y, finger: 2)
-}
-
-fn lift_both(tab: BrowserTab) {
-  tab.finger_up(finger: 2)
-  tab.finger_up()
-}
-
 // Lifts the right finger, and then the left, which has slipped to this pixel meanwhile.
 fn lift_with_slip(tab: BrowserTab, x: F64, y: F64) {
   tab.finger_up(finger: 2)
   tab.finger_move(css("canvas"), x, y)
   tab.finger_up()
-  settle()
+  wait_until_still()
 }
 
 test "the story that a pinch opens stays open when the last finger slips" {
   set_time_limit(180s)
   (x, y, opened) = each((110.0, 400.0, "Trial 73131"), (280.0, 420.0, "Trial 43773"))
-  tab = open_sized("/", 390, 800)
+  tab = open_window("/", 390, 800)
   middle = on_canvas(tab, x, y)
   for _ in 0..3 {
     hold_pinch(tab, middle, 50.0, 170.0)
@@ -103,7 +63,7 @@ test "a new finger after a pinch is a drag, and opens the scene that it centers"
   tab.finger_down(css("canvas"), start.x, start.y)
   tab.finger_move(css("canvas"), start.x + 20.0, start.y)
   tab.finger_up()
-  settle()
+  wait_until_still()
   expect serial(tab) == "Trial 93024" and not tab.is_visible(back)
 }
 
@@ -115,9 +75,9 @@ test "wherever the last finger of a pinch goes, the story stays just while its s
   var rng = random.new(1386), stayed = 0, closed = 0
   for _ in 0..12 {
     // Chromium mishandles simulated fingers after a navigation, so each round has its own tab.
-    tab = open_sized("/?trial=93002", 390, 800)
+    tab = open_window("/?trial=93002", 390, 800)
     tab.set_reduced_motion(true)
-    choose_fog(tab)
+    start_rescue(tab, "Fog")
     wait(250ms)
 
     // The pinch backs away, or else its fingers only rest on the glass.
@@ -162,22 +122,13 @@ fn click_window(tab: BrowserTab, x: F64, y: F64) {
   tab.pointer_up()
 }
 
-// The second click lands on whatever has taken the control's place.
-fn click_twice(tab: BrowserTab, target: Str) {
-  control = tab.bounding_box(target)
-  tab.click(target)
-  wait(150ms)
-  click_window(tab, control.x + control.width / 2.0, control.y + control.height / 2.0)
-  settle()
-}
-
 test "a double click on the story's × shows the whole window, where a click works again" {
   set_time_limit(120s)
   tab = open_chain(1440, 900)
-  click_twice(tab, "Back to the whole window")
+  click_through(tab, "Back to the whole window", [150ms])
   expect serial(tab) is none and tab.is_disabled("Zoom out")
   click_window(tab, 1000.0, 300.0)
-  settle()
+  wait_until_still()
   expect serial(tab) == "Trial 11964"
 }
 
@@ -186,16 +137,16 @@ test "a double click that closes their hearts keeps the chain" {
   tab = open_chain(1024, 768)
   tab.click("Their hearts")
   wait(1s)
-  click_twice(tab, "Close")
+  click_through(tab, "Close", [150ms], stories: 1)
   expect tab.count(css("dialog")) == 0 and is_in_chain(tab)
 }
 
 test "a double click that closes the jury opens no story" {
   set_time_limit(120s)
-  tab = open_sized("/", 1440, 900)
+  tab = open_window("/", 1440, 900)
   tab.click("Meet the jury")
   wait(1s)
-  click_twice(tab, "Close")
+  click_through(tab, "Close", [150ms])
   expect tab.count(css("dialog")) == 0 and serial(tab) is none
 }
 
@@ -209,12 +160,12 @@ fn glass_takes_click(tab: BrowserTab) -> Bool {
 
 test "whichever button closes a story or a sheet, the glass then ignores a click" {
   set_time_limit(400s)
-  tab = open_sized("/", 1280, 800)
+  tab = open_window()
   tab.set_reduced_motion(true)
   var pressed = 0, closers = 0
   loop {
     tab.visit("/?trial=93002")
-    choose_fog(tab)
+    start_rescue(tab, "Fog")
     wait(1s)
     buttons = tab.bounding_boxes(css("button:not(.choice, [role=tab])"))
     button = buttons.get(pressed) else break
@@ -242,7 +193,7 @@ test "whichever button closes a story or a sheet, the glass then ignores a click
 
 test "a click outside a sheet has its half second too, and Escape has none" {
   set_time_limit(120s)
-  tab = open_sized("/?trial=93002", 1280, 800)
+  tab = open_window("/?trial=93002")
   tab.set_reduced_motion(true)
   tab.click(each("Their hearts", "Meet the jury"))
   wait(1s)
@@ -276,31 +227,31 @@ test "a sideways scroll keeps the chain, after backing away from its scene" {
   tab = open_chain(1440, 900)
   hold_pinch(tab, on_canvas(tab, x, y), 200.0, 200.0 / (notch * notch * notch))
   lift_both(tab)
-  settle()
+  wait_until_still()
   expect is_in_chain(tab)
   scroll_sideways(tab, 1.0)
-  settle()
+  wait_until_still()
   expect is_in_chain(tab)
 }
 
 test "a sideways scroll keeps the story that was zoomed in on" {
   set_time_limit(120s)
-  tab = open_sized("/", 1440, 900)
+  tab = open_window("/", 1440, 900)
   for _ in 0..2 { pinch(tab, on_canvas(tab, 1000.0, 300.0), notch.pow(8.0)) }
   expect serial(tab) == "Trial 11964"
   scroll_sideways(tab, 1.0)
-  settle()
+  wait_until_still()
   expect serial(tab) == "Trial 11964"
 }
 
 test "a step arrives through a sideways scroll" {
   set_time_limit(120s)
-  tab = open_sized("/?trial=93002", 1440, 900)
-  choose_fog(tab)
+  tab = open_window("/?trial=93002", 1440, 900)
+  start_rescue(tab, "Fog")
   wait(500ms)
   expect serial(tab) is none
   scroll_sideways(tab, 1.0)
-  settle()
+  wait_until_still()
   expect is_in_chain(tab)
 }
 
@@ -343,7 +294,7 @@ fn look_of(tab: BrowserTab) -> (Text, List<TestColor>) {
 
 // Does each deed three times, in an order that's always the same, and looks after each one.
 fn wander(is_shaky: Bool) -> List<(Text, List<TestColor>)> {
-  tab = open_chain(1280, 800)
+  tab = open_chain()
   var rng = random.new(1386), deeds = Deed.all.flat_map(deed => [deed; 3])
   rng.shuffle(edit deeds)
   var looks = List<(Text, List<TestColor>)>()

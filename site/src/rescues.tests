@@ -1,10 +1,8 @@
 import test_tabs { css, wait }
 import ./court/trial { Factor }
-import ./helpers { open_window, settle, sky_of, toggle_picks }
+import ./helpers { ask, back, open_window, sky_of, toggle_picks, wait_until_still }
 
 with test_tabs
-
-const ask = "What might have saved her?"
 
 // The answers here were found by a separate script, from a printout of every trial's votes.
 test "a sad ending offers each single change that saves her, and glides there and back" {
@@ -24,15 +22,15 @@ test "a sad ending offers each single change that saves her, and glides there an
   tab.click(css(".rescue", text: "Fog"))
   wait(500ms)
   expect tab.count(css("article")) == 0
-  settle()
+  wait_until_still()
   expect tab.texts(css("article h3"))
     == ["Fog", "The Elder", "The priest", "The friar", "She bolts"]
   expect tab.texts(css(".changed del")) == ["Sunshine"]
   expect tab.has_text(css("article h2"), "She goes home") and sky_of(tab) == :gold
   expect not tab.is_visible(ask)
 
-  tab.click("Back to the sad ending")
-  settle()
+  tab.click(back)
+  wait_until_still()
   expect tab.texts(css(".serial")) == ["Trial 93002"]
   expect tab.is_visible(ask) and tab.count(css(".changed")) == 0
 }
@@ -51,7 +49,7 @@ test "a trial with just one rescue says so, and leads to it" {
   ]
 
   tab.click(css(".rescue"))
-  settle()
+  wait_until_still()
   expect tab.texts(css(".serial")) == ["Trial 00021"] and sky_of(tab) == :gold
   expect tab.texts(css(".changed del")) == ["Sunshine"]
 }
@@ -63,13 +61,13 @@ test "a mercy that's three changes away shows all three, and leads back" {
   expect tab.texts(css(".answer")) == ["No single change would have saved her."]
   expect tab.texts(css(".rescue")) == ["Go to the nearest mercy, 3 changes away"]
   tab.click(css(".rescue"))
-  settle()
+  wait_until_still()
   expect tab.texts(css(".serial")) == ["Trial 00260"]
   expect tab.has_text(css("article h2"), "She goes home")
   expect tab.texts(css(".changed h3")) == ["The Abbess", "The little brother", "Perrine herself"]
   expect tab.texts(css(".changed del")) == ["The Bailiff", "The baker’s wife", "The knight"]
-  tab.click("Back to the sad ending")
-  settle()
+  tab.click(back)
+  wait_until_still()
   expect tab.texts(css(".serial")) == ["Trial 11268"]
 }
 
@@ -81,13 +79,13 @@ test "the window admits it when no single change would have helped" {
   expect tab.has_text(css(".admission"), "All 45 of those trials")
   expect tab.texts(css(".rescue")) == ["Go to the nearest mercy, 2 changes away"]
   tab.click(css(".rescue"))
-  settle()
+  wait_until_still()
   expect tab.has_text(css("article h2"), "She goes home") and tab.count(css(".changed")) == 2
   expect tab.texts(css(".serial")) == ["Trial 05568"]
   expect tab.texts(css(".changed h3")) == ["The Abbess", "The tax collector"]
   expect tab.texts(css(".different h3")) == ["She eats the evidence"]
-  tab.click("Back to the sad ending")
-  settle()
+  tab.click(back)
+  wait_until_still()
   expect tab.texts(css(".serial")) == ["Trial 63568"]
 }
 
@@ -131,10 +129,10 @@ test "a rescue that's filtered out during its glide still arrives, and is lit al
   wait(250ms)
   tab.click("Remove The Duchess")
   expect tab.count(css("article")) == 0
-  settle()
+  wait_until_still()
   expect tab.texts(css(".serial")) == ["Trial 73022"] and sky_of(tab) == :gold
   expect tab.texts(css(".changed :is(h3, del)")) == ["The Duchess", "The Inquisitor"]
-  expect tab.is_visible("Back to the sad ending")
+  expect tab.is_visible(back)
 }
 
 test "a rescue is judged by its own choices, and going back ignores the filter" {
@@ -144,10 +142,10 @@ test "a rescue is judged by its own choices, and going back ignores the filter" 
   tab.click(ask)
   expect tab.texts(css(".answer")) == ["Just one change would have sent her home."]
   tab.click(css(".rescue", text: "Fog"))
-  settle()
+  wait_until_still()
   expect tab.texts(css(".serial")) == ["Trial 00021"]
-  tab.click("Back to the sad ending")
-  settle()
+  tab.click(back)
+  wait_until_still()
   expect tab.texts(css(".serial")) == ["Trial 00001"] and sky_of(tab) == :blue
   expect tab.texts(css(".pick")) == ["Fog"]
 }
@@ -164,7 +162,7 @@ test "a filter that hides every rescue gets the blame, and a lit mercy is offere
   ]
 
   tab.click(css(".rescue"))
-  settle()
+  wait_until_still()
   expect tab.texts(css(".serial")) == ["Trial 03162"] and sky_of(tab) == :gold
   expect tab.texts(css(".changed h3")) == ["Hail", "The Abbess", "She kneels"]
 }
@@ -180,7 +178,7 @@ test "the nearest mercy keeps to the filter, and follows it while it's on offer"
   toggle_picks(tab, factor, [label])
   expect tab.texts(css(".answer")) == ["No single change would have saved her."]
   tab.click("Go to the nearest mercy in the lit glass, 2 changes away")
-  settle()
+  wait_until_still()
   expect tab.texts(css(".serial")) == ["Trial {end}"]
   expect tab.texts(css(".changed h3")) == [changed, "The tax collector"]
 }

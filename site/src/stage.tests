@@ -1,6 +1,6 @@
 import random
 import test_tabs { BrowserTab, css, wait }
-import ./helpers { Glow, glow_at, open_window, pixel_over, settle, pinch }
+import ./helpers { Glow, glow_at, open_window, pinch, pixel_over, wait_until_still }
 import ./rose/geometry { Point }
 
 with test_tabs
@@ -13,7 +13,7 @@ test "a pinch zooms in on the shard under it, which has its verdict's color" {
   pinch(tab, banished, 12.0)
   expect glow_at(tab, banished) == :blue and tab.is_enabled("Zoom out")
   tab.click("Show all")
-  settle()
+  wait_until_still()
   expect tab.is_disabled("Zoom out")
   pinch(tab, home, 12.0)
   expect glow_at(tab, home) == :gold
@@ -27,7 +27,7 @@ test "a drag carries the glass with it" {
   tab.pointer_down()
   tab.point_at(css("canvas"), 700.0, 500.0)
   tab.pointer_up()
-  settle()
+  wait_until_still()
   expect glow_at(tab, Point(700.0, 500.0)) == :gold
 }
 
@@ -49,7 +49,7 @@ test "beside a lit band, the caption names the trial that a click opens" {
   named = tab.texts(css(".caption > *"))
   tab.pointer_down()
   tab.pointer_up()
-  settle()
+  wait_until_still()
   expect tab.texts(css("article h2, article h3")) == named
   expect named[1] == "Rain"
 }
@@ -82,10 +82,10 @@ test "a touch that's interrupted opens nothing, and the next tap still works" {
   tab = open_window()
   tab.finger_down(css("canvas"), 300.0, 250.0)
   tab.cancel_touch()
-  settle()
+  wait_until_still()
   expect tab.is_disabled("Zoom out")
   tab.tap(css("canvas"))
-  settle()
+  wait_until_still()
   expect tab.count(css("article")) == 1
 }
 
@@ -110,7 +110,7 @@ test "a double click opens the shard that its first click chose" {
     wait(270ms)
   }
 
-  settle()
+  wait_until_still()
   expect tab.texts(css(".serial")) == ["Trial {trial.number().zero_pad(5)}"]
 }
 
@@ -129,7 +129,7 @@ test "the scene shows how each juror voted, and slides back out from under its s
   tab.pointer_up()
   wait(250ms)
   expect coats(tab) != all_but_odo
-  settle()
+  wait_until_still()
   expect coats(tab) == all_but_odo
 }
 

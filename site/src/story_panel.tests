@@ -1,5 +1,8 @@
 import test_tabs { BrowserTab, css, wait }
-import ./helpers { choose, click_at, open_window, pixel_of, pixel_over, settle, sky_of }
+import ./helpers {
+  ask, back, click_at, open_window, pixel_of, pixel_over, sky_of, start_rescue, take_what_if,
+  wait_until_still,
+}
 
 with test_tabs
 
@@ -16,7 +19,7 @@ test "clicking a shard opens its own story, under a sky of its verdict's color" 
   )
   expect sky_of(tab) == (if goes_home { :gold } else { :blue })
   tab.press("escape")
-  settle()
+  wait_until_still()
   expect tab.count(css("article")) == 0 and tab.is_disabled("Zoom out")
 }
 
@@ -49,7 +52,7 @@ test "the wheel interrupts a glide, and no story opens afterward" {
   tab.press_in(css("canvas"), "enter")
   wait(600ms)
   tab.scroll_by(css("canvas"), 0.0, -50.0)
-  settle()
+  wait_until_still()
   expect tab.count(css("article")) == 0 and tab.is_enabled("Zoom out")
 }
 
@@ -118,7 +121,7 @@ test "each count of votes has its verdict and its ending, and only a sad one off
     tab.visit("/?trial={number}")
     expect tab.texts(css("article h2")) == [verdict] and tab.texts(css(".ending")) == [ending]
     expect tab.texts(css(".hands"))[4] == "{votes} for her"
-    expect tab.is_visible("What might have saved her?") == (votes < 5)
+    expect tab.is_visible(ask) == (votes < 5)
     expect tab.is_visible(css("article.home")) == (votes >= 5)
   }
 }
@@ -144,8 +147,6 @@ test "the story shows each act, whom it moved, and how the vote then stood" {
   expect tab.count(css(".hands .merciful")) == 2 + 3 + 1 + 4 + 8
 }
 
-const back = "Back to the sad ending"
-
 fn expect_no_comparison(tab: BrowserTab) {
   expect tab.count(css(".telling")) == 5
   expect tab.count(css(".changed, .different, details, .turned-votes, .hands em")) == 0
@@ -169,11 +170,10 @@ test "a what-if and a rescue are compared alike, and each mark opens its old wor
   set_time_limit(120s)
   tab = open_window("/?trial=93002")
   if each(true, false) {
-    choose(tab, "Fog")
+    take_what_if(tab, "Fog")
   } else {
-    tab.click("What might have saved her?")
-    tab.click(css(".rescue", text: "Fog"))
-    settle()
+    start_rescue(tab, "Fog")
+    wait_until_still()
   }
 
   expect_saved_by_fog(tab)
@@ -189,8 +189,8 @@ test "a what-if and a rescue are compared alike, and each mark opens its old wor
 test "each undo brings back the comparison before, even through a resize" {
   set_time_limit(180s)
   tab = open_window("/?trial=93002")
-  choose(tab, "Fog")
-  choose(tab, "The Inquisitor")
+  take_what_if(tab, "Fog")
+  take_what_if(tab, "The Inquisitor")
   expect tab.texts(css(".outcome > *")) == ["She is banished, 7 votes to 2", "Trial 63022"]
   expect tab.texts(css(".changed h3")) == ["The Inquisitor"]
   expect tab.texts(css(".different h3")) == ["The priest", "The friar"]
@@ -202,11 +202,11 @@ test "each undo brings back the comparison before, even through a resize" {
   wait(500ms)
   expect tab.count(css("article")) == 0
   tab.resize(1366, 680)
-  settle()
+  wait_until_still()
   expect_saved_by_fog(tab)
 
   tab.click(back)
-  settle()
+  wait_until_still()
   expect tab.texts(css(".serial")) == ["Trial 93002"]
   expect_no_comparison(tab)
 }
@@ -216,7 +216,7 @@ test "a comparison outlasts closing its story, but not opening another" {
   tab = open_window("/?trial=00343")
   tab.set_reduced_motion(true)
   shard = pixel_of(tab, Trial.numbered(843))
-  choose(tab, "She has piglets")
+  take_what_if(tab, "She has piglets")
 
   // The first click reopens this story, and the second opens another.
   for next in [shard, pixel_over(tab, true).0] {
@@ -225,13 +225,13 @@ test "a comparison outlasts closing its story, but not opening another" {
     expect tab.texts(css(".turned-votes"))
       == ["Votes won: Thibaut, Jehanne and Mahaut. Lost: nobody."]
     tab.press("escape")
-    settle()
+    wait_until_still()
     expect tab.count(css("article")) == 0
     click_at(tab, next)
   }
 
   tab.press("escape")
-  settle()
+  wait_until_still()
   click_at(tab, shard)
   expect tab.texts(css(".serial")) == ["Trial 00843"]
   expect_no_comparison(tab)
@@ -244,7 +244,7 @@ test "a step that keeps the count says whether any vote changed" {
     ("63568", "The fool", "63567", "No vote changed."),
   )
   tab = open_window("/?trial={start}")
-  choose(tab, choice)
+  take_what_if(tab, choice)
   expect tab.texts(css(".serial")) == ["Trial {end}"] and tab.texts(css(".turned-votes")) == [votes]
   expect tab.count(css(".different")) == 0 and tab.is_visible("Undo")
 }

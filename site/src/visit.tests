@@ -1,22 +1,16 @@
 import test_tabs { BrowserTab, css, wait }
-import ./helpers { choose, click_at, glow_at, open_window, pinch, pixel_of }
+import ./helpers {
+  ask, back, click_at, click_through, glow_at, open_chain, open_window, pinch, pixel_of,
+  start_rescue, take_what_if, wait_until_still,
+}
 import ./rose/geometry { Circle }
 import ./rose/reading { close_up, reading_spot }
 
 with test_tabs
 
-const back = "Back to the sad ending"
 const desk = Frame { width: 928.0, height: 800.0, story_height: 330.0 }
 
 fn room_numbered(number: Int) -> Circle { Glazing().shard_of(Trial.numbered(number)).room }
-
-// Sets off from trial 93002 to the fog that saves her, in 93022.
-fn start_rescue() -> BrowserTab {
-  tab = open_window("/?trial=93002")
-  tab.click("What might have saved her?")
-  tab.click(css(".rescue", text: "Fog"))
-  tab
-}
 
 // Drags one scene to where another is, at the zoom of the last one that was glided to.
 fn drag_across(tab: BrowserTab, from: Int, to: Int, framed: Int) {
@@ -36,9 +30,10 @@ fn drag_across(tab: BrowserTab, from: Int, to: Int, framed: Int) {
 
 test "there's no way back to a sad ending once another story has been read" {
   set_time_limit(120s)
-  tab = start_rescue()
+  tab = open_window("/?trial=93002")
+  start_rescue(tab, "Fog")
   here = each(93_002, 93_022)  // The drag either cuts the glide short, or comes after it.
-  if here == 93_022 { helpers.settle() }
+  if here == 93_022 { wait_until_still() }
   drag_across(tab, here, 93_012, here)
   drag_across(tab, 93_012, 93_022, here)
   expect not tab.is_visible(back) and tab.count(css(".changed")) == 0
@@ -46,13 +41,12 @@ test "there's no way back to a sad ending once another story has been read" {
 
 test "the way back is still there if the glide along it is cut short" {
   set_time_limit(120s)
-  tab = start_rescue()
-  helpers.settle()
+  tab = open_chain()
   tab.click(back)
   tab.press_in(css("canvas"), "+")
   expect tab.texts(css(".serial")) == ["Trial 93022"]
   tab.click(back)
-  helpers.settle()
+  wait_until_still()
   expect tab.texts(css(".serial")) == ["Trial 93002"]
 }
 
@@ -67,34 +61,13 @@ fn go_by_hand(tab: BrowserTab, number: Int) {
 
 test "a step and an undo both count when they're finished by hand" {
   set_time_limit(180s)
-  tab = start_rescue()
+  tab = open_window("/?trial=93002")
+  start_rescue(tab, "Fog")
   go_by_hand(tab, 93_022)
-  choose(tab, "The Inquisitor")
+  take_what_if(tab, "The Inquisitor")
   tab.click("Undo")
   go_by_hand(tab, 93_022)
   expect tab.texts(css(".changed del")) == ["Sunshine"] and tab.is_visible(back)
-}
-
-// Clicks a control, and then the glass that's in its place after each of the pauses.
-fn click_through(tab: BrowserTab, target: Str, pauses: [Duration], by_finger: Bool) {
-  (control, canvas) = (tab.bounding_box(target), tab.bounding_box(css("canvas")))
-  x = control.x + control.width / 2.0 - canvas.x
-  y = control.y + control.height / 2.0 - canvas.y
-  if by_finger { tab.tap(target) } else { tab.click(target) }
-  for pause in pauses {
-    wait(pause)
-    expect tab.count(css("article")) == 0
-    if by_finger {
-      tab.finger_down(css("canvas"), x, y)
-      tab.finger_up()
-    } else {
-      tab.point_at(css("canvas"), x, y)
-      tab.pointer_down()
-      tab.pointer_up()
-    }
-  }
-
-  helpers.settle()
 }
 
 test "a quick second click on a step or an undo doesn't fall through to the glass" {
@@ -102,10 +75,10 @@ test "a quick second click on a step or an undo doesn't fall through to the glas
   by_finger = each(false, true)
   tab = open_window("/?trial=93002")
   tab.resize(1440, 900)
-  tab.click("What might have saved her?")
-  click_through(tab, css(".rescue", text: "Fog"), [150ms], by_finger)
+  tab.click(ask)
+  click_through(tab, css(".rescue", text: "Fog"), [150ms], by_finger: by_finger)
   expect tab.texts(css(".serial")) == ["Trial 93022"]
-  click_through(tab, back, [150ms], by_finger)
+  click_through(tab, back, [150ms], by_finger: by_finger)
   expect tab.texts(css(".serial")) == ["Trial 93002"] and not tab.is_visible("Undo")
 }
 
@@ -113,11 +86,11 @@ test "a click counts again after half a second, during the glide and just after 
   set_time_limit(180s)
   (pauses, counts) = each(([250ms, 240ms], false), ([490ms, 20ms], true))
   tab = open_window("/?trial=93002")
-  choose(tab, "Fog")
+  take_what_if(tab, "Fog")
   is_undo = each(true, false)
   if not is_undo { tab.click("What if…") }
   target = if is_undo { back } else { css(".what-if span", text: "The Inquisitor") }
-  click_through(tab, target, pauses, by_finger: false)
+  click_through(tab, target, pauses)
   expect tab.count(css("article")) == 1
   expect tab.is_visible(if is_undo { "Trial 93002" } else { "Trial 63022" }) == not counts
   expect tab.is_visible("Undo") == (not is_undo and not counts)
@@ -127,8 +100,7 @@ test "with no glide, each move has its own half second without a click or a capt
   set_time_limit(120s)
   tab = open_window("/?trial=93002")
   tab.set_reduced_motion(true)
-  tab.click("What might have saved her?")
-  tab.click(css(".rescue", text: "Fog"))
+  start_rescue(tab, "Fog")
   wait(400ms)
   tab.click(back)
   wait(400ms)
@@ -151,7 +123,7 @@ test "a scene slides clear of its story after a touch that's interrupted" {
   tab.finger_down(css("canvas"), 464.0, 235.0)
   tab.finger_move(css("canvas"), 464.0, 450.0)
   tab.cancel_touch()
-  helpers.settle()
+  wait_until_still()
   expect tab.texts(css(".serial")) == ["Trial 93002"]
 
   // The drag had left another shard here.
@@ -170,7 +142,7 @@ test "a scene slides clear of its story, even if a zoom key interrupts the slide
   tab.finger_up()
   tab.finger_up(finger: 2)
   tab.press_in(css("canvas"), "-")
-  helpers.settle()
+  wait_until_still()
   expect_own_scene_above(tab)
 }
 
@@ -178,7 +150,8 @@ type Nudge = narrow | widen | filter | hide | canceled_touch
 
 test "a rescue arrives and leads back, through anything that doesn't steer the window" {
   set_time_limit(240s)
-  tab = start_rescue()
+  tab = open_window("/?trial=93002")
+  start_rescue(tab, "Fog")
   wait(500ms)
   expect tab.count(css("article")) == 0
   var spot = Point(464.0, 235.0)
@@ -203,11 +176,11 @@ test "a rescue arrives and leads back, through anything that doesn't steer the w
     }
   }
 
-  helpers.settle()
+  wait_until_still()
   expect tab.texts(css(".serial")) == ["Trial 93022"] and tab.address() == "/?trial=93022"
   expect_own_scene_above(tab, spot)
   tab.click(back)
-  helpers.settle()
+  wait_until_still()
   expect tab.texts(css(".serial")) == ["Trial 93002"] and not tab.is_visible(back)
   expect_own_scene_above(tab, spot)
 }
@@ -216,7 +189,8 @@ type Diversion = escape | vein | wheel | another_trial
 
 test "a rescue that's abandoned never arrives, and leaves no way back" {
   set_time_limit(240s)
-  tab = start_rescue()
+  tab = open_window("/?trial=93002")
+  start_rescue(tab, "Fog")
   wait(500ms)
   diversion = Diversion.all[each(0..4)]
   match diversion {
@@ -226,7 +200,7 @@ test "a rescue that's abandoned never arrives, and leaves no way back" {
     :another_trial => tab.click("Hear a trial")
   }
 
-  helpers.settle()
+  wait_until_still()
   if diversion is :another_trial {
     expect tab.texts(css(".serial")) != ["Trial 93022"] and not tab.is_visible(back)
     expect_own_scene_above(tab)

@@ -1,5 +1,5 @@
 import test_tabs { css, wait }
-import ./helpers { choose, open_window, settle, sky_of, toggle_picks }
+import ./helpers { ask, back, open_window, sky_of, take_what_if, toggle_picks, wait_until_still }
 
 with test_tabs
 
@@ -22,7 +22,7 @@ test "every choice is listed with its votes, and those that send her home are th
   with_a_house = tab.texts(css(".what-if:has(svg) span"))
   expect with_a_house.size == 5 and tab.texts(css(".what-if.home span")) == with_a_house
   if is_filtered { tab.click("Light it all") }
-  tab.click("What might have saved her?")
+  tab.click(ask)
   expect tab.texts(css(".rescue")) == with_a_house
 }
 
@@ -48,7 +48,7 @@ test "a what-if glides to the votes that it promised, and leaves the filter alon
   tab.click(css(".what-if", text: "Fog 8"))
   wait(500ms)
   expect tab.count(css("article")) == 0
-  settle()
+  wait_until_still()
   expect tab.texts(css(".outcome > *")) == ["She goes home, 8 votes to 1", "Trial 93022"]
   expect sky_of(tab) == :gold and tab.texts(css(".pick")) == ["Rain"]
 }
@@ -60,7 +60,7 @@ test "a what-if leads to a rescue that the filter hides, and its scene is lit" {
   tab.click("What if…")
   expect tab.count(css(".what-if")) == 45 and tab.count(css(".what-if svg")) == 5
   tab.click(css(".what-if span", text: "She nuzzles Perrine"))
-  settle()
+  wait_until_still()
   expect tab.texts(css(".serial")) == ["Trial 93702"] and sky_of(tab) == :gold
 }
 
@@ -68,15 +68,15 @@ test "a what-if that returns to an earlier trial is a step like any other, until
   set_time_limit(120s)
   tab = open_window("/?trial=93002")
   tab.set_reduced_motion(true)
-  for choice in ["Fog", "Sunshine", "Rain"] { choose(tab, choice) }
+  for choice in ["Fog", "Sunshine", "Rain"] { take_what_if(tab, choice) }
   for serial in ["Trial 93002", "Trial 93022"] {
     tab.click("Undo")
-    settle()
+    wait_until_still()
     expect tab.texts(css(".serial")) == [serial]
   }
 
-  expect tab.is_visible("Back to the sad ending") and not tab.is_visible("Undo")
+  expect tab.is_visible(back) and not tab.is_visible("Undo")
   tab.reload()
   expect tab.texts(css(".serial")) == ["Trial 93022"]
-  expect not tab.is_visible("Back to the sad ending") and not tab.is_visible("Undo")
+  expect not tab.is_visible(back) and not tab.is_visible("Undo")
 }
