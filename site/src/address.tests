@@ -1,5 +1,5 @@
 import test_tabs { css }
-import ./helpers { open_window, wait_until_still }
+import ./helpers { open_window, serial, wait_until_still }
 
 expect parse_trial("00042") == Trial.numbered(42)
 expect parse_trial("100000") is none
@@ -11,10 +11,10 @@ test "the open trial survives a reload, until it's closed" with test_tabs {
   expect tab.count(css("article")) == 0
   tab.press_in(css("canvas"), "enter")
   wait_until_still()
-  serial = tab.texts(css(".serial"))[0]
-  expect tab.address() == serial.replace("Trial ", "/?trial=")
+  opened = serial(tab) else panic("Enter opens a story")
+  expect tab.address() == opened.replace("Trial ", "/?trial=")
   tab.reload()
-  expect tab.texts(css(".serial")) == [serial]
+  expect serial(tab) == opened
   tab.click("Back to the whole window")
   wait_until_still()
   expect tab.address() == "/"

@@ -1,5 +1,5 @@
 import test_tabs { BrowserTab, css, wait }
-import ./helpers { ask, back, open_window, pinch, wait_until_still }
+import ./helpers { ask, back, open_window, pinch, serial, wait_until_still }
 import ./rose/geometry { Point }
 
 with test_tabs
@@ -49,7 +49,7 @@ test "on a phone that's scrolled down to the filters, dragging to a scene brings
   tab.finger_move(css("canvas"), 10.0, 180.0)
   tab.finger_up()
   wait_until_still()
-  expect tab.texts(css(".serial")) == ["Trial 93101"]
+  expect serial(tab) == "Trial 93101"
   expect begins_beneath_scene(tab)
 }
 
@@ -62,7 +62,7 @@ test "on a narrow screen, a story begins beneath its scene however it was reache
   for approach in Approach.all {
     // The arrows go on from the last story, and the others start from the whole window.
     if approach is not :arrows { tab.press_in(css("canvas"), "0") }
-    before = tab.texts(css(".serial"))
+    before = serial(tab)
     tab.hover("A miracle")
     match approach {
       :tap => tab.tap(css("canvas"))
@@ -72,7 +72,7 @@ test "on a narrow screen, a story begins beneath its scene however it was reache
     }
 
     wait_until_still()
-    expect tab.count(css("article")) == 1 and tab.texts(css(".serial")) != before
+    expect tab.count(css("article")) == 1 and serial(tab) != before
     expect begins_beneath_scene(tab)
   }
 }
@@ -85,7 +85,7 @@ test "a story that opens during a drag doesn't move the canvas from under the fi
   tab.finger_down(css("canvas"), 350.0, 180.0)
   tab.finger_move(css("canvas"), 10.0, 180.0)
   wait(1s)
-  expect tab.texts(css(".serial")) == ["Trial 93101"]
+  expect serial(tab) == "Trial 93101"
   expect canvas.y > 0.0 and tab.bounding_box(css("canvas")) == canvas
 }
 

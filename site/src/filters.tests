@@ -1,7 +1,7 @@
 import test_tabs { BrowserTab, css, role }
 import ./court/hearing { hold }
 import ./court/trial { Trial }
-import ./helpers { glow_at, open_window, pinch, pixel_over, toggle_picks, wait_until_still }
+import ./helpers { glow_at, open_window, pinch, pixel_over, serial, toggle_picks, wait_until_still }
 
 with test_tabs
 
@@ -73,7 +73,7 @@ test "five picks leave one trial, which is the one that's heard" {
   expect tab.texts(css(".count")) == ["She goes home in 1 of 1 trial"]
   tab.click("Hear a trial")
   wait_until_still()
-  expect tab.texts(css(".serial")) == ["Trial 92417"]
+  expect serial(tab) == "Trial 92417"
 }
 
 test "a filter dims the other glass, and leaves its own alight" {

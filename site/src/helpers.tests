@@ -9,6 +9,9 @@ import ./rose/glazing { Glazing }
 pub const ask = "What might have saved her?"
 pub const back = "Back to the sad ending"
 
+// Where an open story's scene is centered on the canvas, in a window of the usual 1280 by 800.
+pub const scene_middle = Point(464.0, 235.0)
+
 pub fn open_window(address: Str = "/", width: Int = 1280, height: Int = 800) -> BrowserTab {
   tab = open_blank_tab()
   tab.set_frame_rate(8)
@@ -48,6 +51,13 @@ pub fn toggle_picks(tab: BrowserTab, factor: Factor, labels: [Str]) {
   for label in labels { tab.click(css(".choice .name", text: label)) }
 }
 
+// The open story's number, as in "Trial 00042".
+pub fn serial(tab: BrowserTab) -> Text? {
+  serials = tab.texts(css(".serial"))
+  expect serials.size <= 1
+  serials.first()
+}
+
 pub fn frame_of(tab: BrowserTab) -> Frame {
   box = tab.bounding_box(css("canvas"))
   Frame { width: box.width, height: box.height }
@@ -80,8 +90,18 @@ pub fn pixel_of(tab: BrowserTab, trial: Trial) -> Point {
   Camera {}.pixel_of(Glazing().shard_of(trial).room.center, frame_of(tab))
 }
 
+pub fn point_at(tab: BrowserTab, pixel: Point) { tab.point_at(css("canvas"), pixel.x, pixel.y) }
+
+// Drags the glass with the mouse, and doesn't wait afterward.
+pub fn drag(tab: BrowserTab, from: Point, to: Point) {
+  point_at(tab, from)
+  tab.pointer_down()
+  point_at(tab, to)
+  tab.pointer_up()
+}
+
 pub fn click_at(tab: BrowserTab, pixel: Point) {
-  tab.point_at(css("canvas"), pixel.x, pixel.y)
+  point_at(tab, pixel)
   tab.pointer_down()
   tab.pointer_up()
   wait_until_still()
@@ -106,7 +126,7 @@ pub fn click_through(
       tab.finger_down(css("canvas"), pixel.x, pixel.y)
       tab.finger_up()
     } else {
-      tab.point_at(css("canvas"), pixel.x, pixel.y)
+      point_at(tab, pixel)
       tab.pointer_down()
       tab.pointer_up()
     }

@@ -3,8 +3,8 @@ import random
 import test_tabs { BrowserTab, TestColor, css, wait }
 import ./court/trial { Trial }
 import ./helpers {
-  back, click_through, hold_pinch, lift_both, on_canvas, open_chain, open_window, pinch,
-  start_rescue, wait_until_still,
+  back, click_through, drag, hold_pinch, lift_both, on_canvas, open_chain, open_window, pinch,
+  scene_middle, serial, start_rescue, wait_until_still,
 }
 import ./rose/camera { Frame }
 import ./rose/geometry { Bounds, Point }
@@ -12,8 +12,6 @@ import ./rose/glazing { Glazing }
 import ./rose/reading { close_up, reading_spot }
 
 with test_tabs
-
-fn serial(tab: BrowserTab) -> Text? { tab.texts(css(".serial")).first() }
 
 // This asks the address, since some screens have no room for the story's number.
 fn is_in_chain(tab: BrowserTab) -> Bool {
@@ -271,12 +269,7 @@ fn perform(tab: BrowserTab, deed: Deed, stray: F64) {
     :wheel_in => tab.scroll_by(canvas, stray, -100.0)
     :wheel_out => tab.scroll_by(canvas, stray, 100.0)
     :arrow => for _ in 0..3 { tab.press_in(canvas, "up") }
-    :drag => {
-      tab.point_at(canvas, 464.0, 235.0)
-      tab.pointer_down()
-      tab.point_at(canvas, 400.0, 400.0)
-      tab.pointer_up()
-    }
+    :drag => drag(tab, scene_middle, Point(400.0, 400.0))
     :enter => tab.press_in(canvas, "enter")
     :escape => tab.press_in(canvas, "escape")
     :rest => wait(1s)
@@ -285,7 +278,7 @@ fn perform(tab: BrowserTab, deed: Deed, stray: F64) {
 
 // All of the words, and a row of the glass.
 fn look_of(tab: BrowserTab) -> (Text, List<TestColor>) {
-  tab.point_at(css("canvas"), 464.0, 400.0)
+  tab.point_at(css("canvas"), scene_middle.x, 400.0)
   (
     tab.screen(),
     List.filled_by(8, at => tab.color_at(css("canvas"), 120.0 + 90.0 * F64(at), 300.0)),

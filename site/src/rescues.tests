@@ -1,6 +1,6 @@
 import test_tabs { css, wait }
 import ./court/trial { Factor }
-import ./helpers { ask, back, open_window, sky_of, toggle_picks, wait_until_still }
+import ./helpers { ask, back, open_window, serial, sky_of, toggle_picks, wait_until_still }
 
 with test_tabs
 
@@ -31,7 +31,7 @@ test "a sad ending offers each single change that saves her, and glides there an
 
   tab.click(back)
   wait_until_still()
-  expect tab.texts(css(".serial")) == ["Trial 93002"]
+  expect serial(tab) == "Trial 93002"
   expect tab.is_visible(ask) and tab.count(css(".changed")) == 0
 }
 
@@ -50,7 +50,7 @@ test "a trial with just one rescue says so, and leads to it" {
 
   tab.click(css(".rescue"))
   wait_until_still()
-  expect tab.texts(css(".serial")) == ["Trial 00021"] and sky_of(tab) == :gold
+  expect serial(tab) == "Trial 00021" and sky_of(tab) == :gold
   expect tab.texts(css(".changed del")) == ["Sunshine"]
 }
 
@@ -62,13 +62,13 @@ test "a mercy that's three changes away shows all three, and leads back" {
   expect tab.texts(css(".rescue")) == ["Go to the nearest mercy, 3 changes away"]
   tab.click(css(".rescue"))
   wait_until_still()
-  expect tab.texts(css(".serial")) == ["Trial 00260"]
+  expect serial(tab) == "Trial 00260"
   expect tab.has_text(css("article h2"), "She goes home")
   expect tab.texts(css(".changed h3")) == ["The Abbess", "The little brother", "Perrine herself"]
   expect tab.texts(css(".changed del")) == ["The Bailiff", "The baker’s wife", "The knight"]
   tab.click(back)
   wait_until_still()
-  expect tab.texts(css(".serial")) == ["Trial 11268"]
+  expect serial(tab) == "Trial 11268"
 }
 
 test "the window admits it when no single change would have helped" {
@@ -81,12 +81,12 @@ test "the window admits it when no single change would have helped" {
   tab.click(css(".rescue"))
   wait_until_still()
   expect tab.has_text(css("article h2"), "She goes home") and tab.count(css(".changed")) == 2
-  expect tab.texts(css(".serial")) == ["Trial 05568"]
+  expect serial(tab) == "Trial 05568"
   expect tab.texts(css(".changed h3")) == ["The Abbess", "The tax collector"]
   expect tab.texts(css(".different h3")) == ["She eats the evidence"]
   tab.click(back)
   wait_until_still()
-  expect tab.texts(css(".serial")) == ["Trial 63568"]
+  expect serial(tab) == "Trial 63568"
 }
 
 test "the rescues keep to the filter and follow it, and those that it hides aren't denied" {
@@ -130,7 +130,7 @@ test "a rescue that's filtered out during its glide still arrives, and is lit al
   tab.click("Remove The Duchess")
   expect tab.count(css("article")) == 0
   wait_until_still()
-  expect tab.texts(css(".serial")) == ["Trial 73022"] and sky_of(tab) == :gold
+  expect serial(tab) == "Trial 73022" and sky_of(tab) == :gold
   expect tab.texts(css(".changed :is(h3, del)")) == ["The Duchess", "The Inquisitor"]
   expect tab.is_visible(back)
 }
@@ -143,10 +143,10 @@ test "a rescue is judged by its own choices, and going back ignores the filter" 
   expect tab.texts(css(".answer")) == ["Just one change would have sent her home."]
   tab.click(css(".rescue", text: "Fog"))
   wait_until_still()
-  expect tab.texts(css(".serial")) == ["Trial 00021"]
+  expect serial(tab) == "Trial 00021"
   tab.click(back)
   wait_until_still()
-  expect tab.texts(css(".serial")) == ["Trial 00001"] and sky_of(tab) == :blue
+  expect serial(tab) == "Trial 00001" and sky_of(tab) == :blue
   expect tab.texts(css(".pick")) == ["Fog"]
 }
 
@@ -163,7 +163,7 @@ test "a filter that hides every rescue gets the blame, and a lit mercy is offere
 
   tab.click(css(".rescue"))
   wait_until_still()
-  expect tab.texts(css(".serial")) == ["Trial 03162"] and sky_of(tab) == :gold
+  expect serial(tab) == "Trial 03162" and sky_of(tab) == :gold
   expect tab.texts(css(".changed h3")) == ["Hail", "The Abbess", "She kneels"]
 }
 
@@ -179,7 +179,7 @@ test "the nearest mercy keeps to the filter, and follows it while it's on offer"
   expect tab.texts(css(".answer")) == ["No single change would have saved her."]
   tab.click("Go to the nearest mercy in the lit glass, 2 changes away")
   wait_until_still()
-  expect tab.texts(css(".serial")) == ["Trial {end}"]
+  expect serial(tab) == "Trial {end}"
   expect tab.texts(css(".changed h3")) == [changed, "The tax collector"]
 }
 

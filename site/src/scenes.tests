@@ -6,7 +6,7 @@ import ./art/piece {
 import ./court/hearing { hold }
 import ./court/jury { Juror }
 import ./court/trial { Trial }
-import ./helpers { Glow, glow_at, open_window }
+import ./helpers { Glow, glow_at, open_window, scene_middle }
 import ./rose/geometry { Circle, Point }
 
 with test_tabs
@@ -59,7 +59,7 @@ test "a scene shows its own trial's cast, votes and ending" {
   set_time_limit(180s)
   tab = open_window()
   tab.resize(1280, 800, pixel_ratio: 2.0)
-  scene = Circle { center: Point(464.0, 235.0), radius: 212.1 }
+  scene = Circle { center: scene_middle, radius: 212.1 }
   for number in samples {
     trial = Trial.numbered(number)
     tab.visit("/?trial={number}")

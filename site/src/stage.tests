@@ -1,6 +1,9 @@
 import random
 import test_tabs { BrowserTab, css, wait }
-import ./helpers { Glow, glow_at, open_window, pinch, pixel_over, wait_until_still }
+import ./helpers {
+  Glow, drag, glow_at, open_window, pinch, pixel_over, point_at, scene_middle, serial,
+  wait_until_still,
+}
 import ./rose/geometry { Point }
 
 with test_tabs
@@ -23,10 +26,7 @@ test "a drag carries the glass with it" {
   tab = open_window()
   (home, _) = pixel_over(tab, true)
   pinch(tab, home, 12.0)
-  tab.point_at(css("canvas"), home.x, home.y)
-  tab.pointer_down()
-  tab.point_at(css("canvas"), 700.0, 500.0)
-  tab.pointer_up()
+  drag(tab, home, Point(700.0, 500.0))
   wait_until_still()
   expect glow_at(tab, Point(700.0, 500.0)) == :gold
 }
@@ -34,7 +34,7 @@ test "a drag carries the glass with it" {
 test "pointing at a shard names its trial" {
   tab = open_window()
   (pixel, trial) = pixel_over(tab, true)
-  tab.point_at(css("canvas"), pixel.x, pixel.y)
+  point_at(tab, pixel)
   expect tab.has_text(css(".caption strong"), "She goes home")
   expect tab.texts(css(".caption span")) == Factor.all.map(factor => trial.label(factor))
   tab.hover("Hear a trial")
@@ -95,7 +95,7 @@ test "dragging another scene above the story changes the story to match" {
   neighbor = tab.texts(css(".caption span"))
   expect neighbor.size == 5 and neighbor != tab.texts(css("article h3"))
   tab.pointer_down()
-  tab.point_at(css("canvas"), 464.0, 235.0)
+  point_at(tab, scene_middle)
   tab.pointer_up()
   expect tab.texts(css("article h3")) == neighbor
 }
@@ -103,7 +103,7 @@ test "dragging another scene above the story changes the story to match" {
 test "a double click opens the shard that its first click chose" {
   tab = open_window()
   (pixel, trial) = pixel_over(tab, true)
-  tab.point_at(css("canvas"), pixel.x, pixel.y)
+  point_at(tab, pixel)
   for _ in 0..2 {
     tab.pointer_down()
     tab.pointer_up()
@@ -111,22 +111,19 @@ test "a double click opens the shard that its first click chose" {
   }
 
   wait_until_still()
-  expect tab.texts(css(".serial")) == ["Trial {trial.number().zero_pad(5)}"]
+  expect serial(tab) == "Trial {trial.number().zero_pad(5)}"
 }
 
 // The jurors' coats, from Odo to Ysabeau, in a scene that's framed above its story.
 fn coats(tab: BrowserTab) -> List<Glow> {
-  List.filled_by(9, seat => glow_at(tab, Point(464.0 + 23.5 * F64(seat - 4), 247.0)))
+  List.filled_by(9, seat => glow_at(tab, Point(scene_middle.x + 23.5 * F64(seat - 4), 247.0)))
 }
 
 test "the scene shows how each juror voted, and slides back out from under its story" {
   tab = open_window("/?trial=92417")
   all_but_odo: List<Glow> = [:blue, :gold, :gold, :gold, :gold, :gold, :gold, :gold, :gold]
   expect coats(tab) == all_but_odo
-  tab.point_at(css("canvas"), 464.0, 235.0)
-  tab.pointer_down()
-  tab.point_at(css("canvas"), 464.0, 400.0)
-  tab.pointer_up()
+  drag(tab, scene_middle, Point(scene_middle.x, 400.0))
   wait(250ms)
   expect coats(tab) != all_but_odo
   wait_until_still()

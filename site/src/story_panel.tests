@@ -1,7 +1,7 @@
 import test_tabs { BrowserTab, css, wait }
 import ./helpers {
-  ask, back, click_at, open_window, pixel_of, pixel_over, sky_of, start_rescue, take_what_if,
-  wait_until_still,
+  ask, back, click_at, open_window, pixel_of, pixel_over, serial, sky_of, start_rescue,
+  take_what_if, wait_until_still,
 }
 
 with test_tabs
@@ -12,7 +12,7 @@ test "clicking a shard opens its own story, under a sky of its verdict's color" 
   goes_home = each(true, false)
   (pixel, trial) = pixel_over(tab, goes_home)
   click_at(tab, pixel)
-  expect tab.texts(css(".serial")) == ["Trial {trial.number().zero_pad(5)}"]
+  expect serial(tab) == "Trial {trial.number().zero_pad(5)}"
   expect tab.has_text(
     css("article h2"),
     if goes_home { "She goes home" } else { "She is banished" },
@@ -154,7 +154,7 @@ fn expect_no_comparison(tab: BrowserTab) {
 }
 
 fn expect_saved_by_fog(tab: BrowserTab) {
-  expect tab.texts(css(".serial")) == ["Trial 93022"]
+  expect serial(tab) == "Trial 93022"
   expect tab.texts(css(".changed :is(h3, del)")) == ["Fog", "Sunshine"]
   expect tab.texts(css(".different :is(h3, summary)")) == ["She bolts", "Went differently"]
   expect tab.texts(css(".hands")) == [
@@ -207,7 +207,7 @@ test "each undo brings back the comparison before, even through a resize" {
 
   tab.click(back)
   wait_until_still()
-  expect tab.texts(css(".serial")) == ["Trial 93002"]
+  expect serial(tab) == "Trial 93002"
   expect_no_comparison(tab)
 }
 
@@ -220,7 +220,7 @@ test "a comparison outlasts closing its story, but not opening another" {
 
   // The first click reopens this story, and the second opens another.
   for next in [shard, pixel_over(tab, true).0] {
-    expect tab.texts(css(".serial")) == ["Trial 00843"]
+    expect serial(tab) == "Trial 00843"
     expect tab.texts(css(".different :is(h3, .hands)")) == ["The herbwife", "4 for her"]
     expect tab.texts(css(".turned-votes"))
       == ["Votes won: Thibaut, Jehanne and Mahaut. Lost: nobody."]
@@ -233,7 +233,7 @@ test "a comparison outlasts closing its story, but not opening another" {
   tab.press("escape")
   wait_until_still()
   click_at(tab, shard)
-  expect tab.texts(css(".serial")) == ["Trial 00843"]
+  expect serial(tab) == "Trial 00843"
   expect_no_comparison(tab)
 }
 
@@ -245,6 +245,6 @@ test "a step that keeps the count says whether any vote changed" {
   )
   tab = open_window("/?trial={start}")
   take_what_if(tab, choice)
-  expect tab.texts(css(".serial")) == ["Trial {end}"] and tab.texts(css(".turned-votes")) == [votes]
+  expect serial(tab) == "Trial {end}" and tab.texts(css(".turned-votes")) == [votes]
   expect tab.count(css(".different")) == 0 and tab.is_visible("Undo")
 }

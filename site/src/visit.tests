@@ -1,10 +1,10 @@
 import test_tabs { BrowserTab, css, wait }
 import ./helpers {
-  ask, back, click_at, click_through, glow_at, open_chain, open_window, pinch, pixel_of,
-  start_rescue, take_what_if, wait_until_still,
+  ask, back, click_at, click_through, drag, glow_at, open_chain, open_window, pinch, pixel_of,
+  point_at, scene_middle, serial, start_rescue, take_what_if, wait_until_still,
 }
 import ./rose/geometry { Circle }
-import ./rose/reading { close_up, reading_spot }
+import ./rose/reading { close_up }
 
 with test_tabs
 
@@ -19,13 +19,10 @@ fn drag_across(tab: BrowserTab, from: Int, to: Int, framed: Int) {
   strokes = (start.distance_to(end) * scale / 200.0).ceil()
   stroke = Point((start.x - end.x) * scale / strokes, (start.y - end.y) * scale / strokes)
   for _ in 0..strokes.to_int_clamped(1, 100) {
-    tab.point_at(css("canvas"), 464.0, 235.0)
-    tab.pointer_down()
-    tab.point_at(css("canvas"), 464.0 + stroke.x, 235.0 + stroke.y)
-    tab.pointer_up()
+    drag(tab, scene_middle, Point(scene_middle.x + stroke.x, scene_middle.y + stroke.y))
   }
 
-  expect tab.texts(css(".serial")) == ["Trial {to}"]
+  expect serial(tab) == "Trial {to}"
 }
 
 test "there's no way back to a sad ending once another story has been read" {
@@ -44,10 +41,10 @@ test "the way back is still there if the glide along it is cut short" {
   tab = open_chain()
   tab.click(back)
   tab.press_in(css("canvas"), "+")
-  expect tab.texts(css(".serial")) == ["Trial 93022"]
+  expect serial(tab) == "Trial 93022"
   tab.click(back)
   wait_until_still()
-  expect tab.texts(css(".serial")) == ["Trial 93002"]
+  expect serial(tab) == "Trial 93002"
 }
 
 // Abandons the glide that has just begun, and goes to the trial by way of the whole window.
@@ -56,7 +53,7 @@ fn go_by_hand(tab: BrowserTab, number: Int) {
   expect tab.count(css("article")) == 0
   wait(500ms)  // Any sooner, and the click would be ignored.
   click_at(tab, pixel_of(tab, Trial.numbered(number)))
-  expect tab.texts(css(".serial")) == ["Trial {number}"]
+  expect serial(tab) == "Trial {number}"
 }
 
 test "a step and an undo both count when they're finished by hand" {
@@ -77,9 +74,9 @@ test "a quick second click on a step or an undo doesn't fall through to the glas
   tab.resize(1440, 900)
   tab.click(ask)
   click_through(tab, css(".rescue", text: "Fog"), [150ms], by_finger: by_finger)
-  expect tab.texts(css(".serial")) == ["Trial 93022"]
+  expect serial(tab) == "Trial 93022"
   click_through(tab, back, [150ms], by_finger: by_finger)
-  expect tab.texts(css(".serial")) == ["Trial 93002"] and not tab.is_visible("Undo")
+  expect serial(tab) == "Trial 93002" and not tab.is_visible("Undo")
 }
 
 test "a click counts again after half a second, during the glide and just after an ignored one" {
@@ -107,12 +104,12 @@ test "with no glide, each move has its own half second without a click or a capt
   tab.point_at(css("canvas"), 880.0, 270.0)
   expect tab.count(css(".caption")) == 0
   click_at(tab, Point(880.0, 270.0))
-  expect tab.texts(css(".serial")) == ["Trial 93002"] and tab.count(css(".caption")) == 1
+  expect serial(tab) == "Trial 93002" and tab.count(css(".caption")) == 1
 }
 
 // Pointing at any shard but the open one brings up a caption, and stone is dark.
-fn expect_own_scene_above(tab: BrowserTab, spot: Point = reading_spot(desk)) {
-  tab.point_at(css("canvas"), spot.x, spot.y)
+fn expect_own_scene_above(tab: BrowserTab, spot: Point = scene_middle) {
+  point_at(tab, spot)
   expect tab.count(css("article")) == 1 and tab.count(css(".caption")) == 0
   expect [0.0, 4.0, 8.0, 12.0].any(down => glow_at(tab, Point(spot.x, spot.y + down)) != :dark)
 }
@@ -120,14 +117,14 @@ fn expect_own_scene_above(tab: BrowserTab, spot: Point = reading_spot(desk)) {
 test "a scene slides clear of its story after a touch that's interrupted" {
   set_time_limit(120s)
   tab = open_window("/?trial=93002")
-  tab.finger_down(css("canvas"), 464.0, 235.0)
-  tab.finger_move(css("canvas"), 464.0, 450.0)
+  tab.finger_down(css("canvas"), scene_middle.x, scene_middle.y)
+  tab.finger_move(css("canvas"), scene_middle.x, 450.0)
   tab.cancel_touch()
   wait_until_still()
-  expect tab.texts(css(".serial")) == ["Trial 93002"]
+  expect serial(tab) == "Trial 93002"
 
   // The drag had left another shard here.
-  expect_own_scene_above(tab, Point(464.0, 130.0))
+  expect_own_scene_above(tab, Point(scene_middle.x, 130.0))
 }
 
 test "a scene slides clear of its story, even if a zoom key interrupts the slide" {
@@ -135,10 +132,11 @@ test "a scene slides clear of its story, even if a zoom key interrupts the slide
   tab = open_window()
 
   // These pinches go in on the foot of the window, where the story will open.
-  pinch(tab, Point(464.0, 745.0), 20.0)
-  tab.finger_down(css("canvas"), 464.0, 745.0)
-  tab.finger_down(css("canvas"), 484.0, 745.0, finger: 2)
-  tab.finger_move(css("canvas"), 744.0, 745.0, finger: 2)
+  foot = Point(scene_middle.x, 745.0)
+  pinch(tab, foot, 20.0)
+  tab.finger_down(css("canvas"), foot.x, foot.y)
+  tab.finger_down(css("canvas"), foot.x + 20.0, foot.y, finger: 2)
+  tab.finger_move(css("canvas"), foot.x + 280.0, foot.y, finger: 2)
   tab.finger_up()
   tab.finger_up(finger: 2)
   tab.press_in(css("canvas"), "-")
@@ -154,7 +152,7 @@ test "a rescue arrives and leads back, through anything that doesn't steer the w
   start_rescue(tab, "Fog")
   wait(500ms)
   expect tab.count(css("article")) == 0
-  var spot = Point(464.0, 235.0)
+  var spot = scene_middle
   match Nudge.all[each(0..5)] {
     :narrow => {
       tab.resize(360, 740)
@@ -177,11 +175,11 @@ test "a rescue arrives and leads back, through anything that doesn't steer the w
   }
 
   wait_until_still()
-  expect tab.texts(css(".serial")) == ["Trial 93022"] and tab.address() == "/?trial=93022"
+  expect serial(tab) == "Trial 93022" and tab.address() == "/?trial=93022"
   expect_own_scene_above(tab, spot)
   tab.click(back)
   wait_until_still()
-  expect tab.texts(css(".serial")) == ["Trial 93002"] and not tab.is_visible(back)
+  expect serial(tab) == "Trial 93002" and not tab.is_visible(back)
   expect_own_scene_above(tab, spot)
 }
 
@@ -202,7 +200,7 @@ test "a rescue that's abandoned never arrives, and leaves no way back" {
 
   wait_until_still()
   if diversion is :another_trial {
-    expect tab.texts(css(".serial")) != ["Trial 93022"] and not tab.is_visible(back)
+    expect serial(tab) != "Trial 93022" and not tab.is_visible(back)
     expect_own_scene_above(tab)
   } else {
     expect tab.count(css("article")) == 0 and tab.address() == "/"
@@ -217,7 +215,7 @@ test "a resize frames the open story's scene at once, even in the middle of a zo
   tab.resize(1552, 600)
   for pause in [250ms, 4s] {
     wait(pause)
-    expect tab.texts(css(".serial")) == ["Trial 93002"]
+    expect serial(tab) == "Trial 93002"
 
     // The scene's red border is on either side of the reading spot.
     for x in [472.5, 727.5] {
@@ -235,7 +233,7 @@ test "slow presses of an arrow lead on to the next scene" {
     wait(1500ms)
   }
 
-  expect tab.texts(css(".serial")) != ["Trial 92455"]
-  tab.point_at(css("canvas"), 464.0, 235.0)
+  expect serial(tab) != "Trial 92455"
+  point_at(tab, scene_middle)
   expect tab.count(css("article")) == 1 and tab.count(css(".caption")) == 0
 }

@@ -1,5 +1,7 @@
 import test_tabs { css, wait }
-import ./helpers { ask, back, open_window, sky_of, take_what_if, toggle_picks, wait_until_still }
+import ./helpers {
+  ask, back, open_window, serial, sky_of, take_what_if, toggle_picks, wait_until_still,
+}
 
 with test_tabs
 
@@ -61,7 +63,7 @@ test "a what-if leads to a rescue that the filter hides, and its scene is lit" {
   expect tab.count(css(".what-if")) == 45 and tab.count(css(".what-if svg")) == 5
   tab.click(css(".what-if span", text: "She nuzzles Perrine"))
   wait_until_still()
-  expect tab.texts(css(".serial")) == ["Trial 93702"] and sky_of(tab) == :gold
+  expect serial(tab) == "Trial 93702" and sky_of(tab) == :gold
 }
 
 test "a what-if that returns to an earlier trial is a step like any other, until a reload" {
@@ -69,14 +71,14 @@ test "a what-if that returns to an earlier trial is a step like any other, until
   tab = open_window("/?trial=93002")
   tab.set_reduced_motion(true)
   for choice in ["Fog", "Sunshine", "Rain"] { take_what_if(tab, choice) }
-  for serial in ["Trial 93002", "Trial 93022"] {
+  for earlier in ["Trial 93002", "Trial 93022"] {
     tab.click("Undo")
     wait_until_still()
-    expect tab.texts(css(".serial")) == [serial]
+    expect serial(tab) == earlier
   }
 
   expect tab.is_visible(back) and not tab.is_visible("Undo")
   tab.reload()
-  expect tab.texts(css(".serial")) == ["Trial 93022"]
+  expect serial(tab) == "Trial 93022"
   expect not tab.is_visible(back) and not tab.is_visible("Undo")
 }

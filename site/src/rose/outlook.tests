@@ -31,11 +31,13 @@ test "every trial's scene can be framed just above its story, on any screen" {
 test "backing away keeps a story only while its scene is on the canvas" {
   (rose, trial) = (Glazing(), Trial.numbered(92_455))
   var outlook = Outlook(:close_up(Subject(trial, rose)), Screen.desk.frame)
-  outlook.steer(Point(900.0, 235.0), Point(500.0, 235.0), 0.95, rose)
+  scene_middle = Point(464.0, 235.0)
+  (from, to) = (Point(900.0, scene_middle.y), Point(500.0, scene_middle.y))
+  outlook.steer(from, to, 0.95, rose)
   expect outlook.told() == trial
-  outlook.steer(Point(900.0, 235.0), Point(500.0, 235.0), 0.95, rose)
+  outlook.steer(from, to, 0.95, rose)
   expect outlook.told() is some(other) and other != trial
-  expect outlook.told() == outlook.trial_under(Point(464.0, 235.0), rose)
+  expect outlook.told() == outlook.trial_under(scene_middle, rose)
 }
 
 table Growth | amount: F64 {
