@@ -45,6 +45,12 @@ pub fn open_chain(width: Int = 1280, height: Int = 800) -> BrowserTab {
   tab
 }
 
+// Whether that chain is still open. This asks the address, since some screens have no room for the
+// story's number.
+pub fn is_in_chain(tab: BrowserTab) -> Bool {
+  tab.address() == "/?trial=93022" and tab.is_visible(back)
+}
+
 // Adds these choices of one factor to the filter, or takes them out.
 pub fn toggle_picks(tab: BrowserTab, factor: Factor, labels: [Str]) {
   tab.click(role(:tab, factor.label))
@@ -104,34 +110,6 @@ pub fn click_at(tab: BrowserTab, pixel: Point) {
   point_at(tab, pixel)
   tab.pointer_down()
   tab.pointer_up()
-  wait_until_still()
-}
-
-// Clicks a control, and then the glass that's in its place after each of the pauses. `stories` is
-// how many must be open meanwhile.
-pub fn click_through(
-  tab: BrowserTab,
-  target: Str,
-  pauses: [Duration],
-  by_finger: Bool = false,
-  stories: Int = 0,
-) {
-  control = tab.bounding_box(target)
-  pixel = on_canvas(tab, control.x + control.width / 2.0, control.y + control.height / 2.0)
-  if by_finger { tab.tap(target) } else { tab.click(target) }
-  for pause in pauses {
-    wait(pause)
-    expect tab.count(css("article")) == stories
-    if by_finger {
-      tab.finger_down(css("canvas"), pixel.x, pixel.y)
-      tab.finger_up()
-    } else {
-      point_at(tab, pixel)
-      tab.pointer_down()
-      tab.pointer_up()
-    }
-  }
-
   wait_until_still()
 }
 

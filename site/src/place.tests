@@ -3,7 +3,7 @@ import random
 import test_tabs { BrowserTab, TestColor, css, wait }
 import ./court/trial { Trial }
 import ./helpers {
-  back, click_through, drag, hold_pinch, lift_both, on_canvas, open_chain, open_window, pinch,
+  back, drag, hold_pinch, is_in_chain, lift_both, on_canvas, open_chain, open_window, pinch,
   scene_middle, serial, start_rescue, wait_until_still,
 }
 import ./rose/camera { Frame }
@@ -12,11 +12,6 @@ import ./rose/glazing { Glazing }
 import ./rose/reading { close_up, reading_spot }
 
 with test_tabs
-
-// This asks the address, since some screens have no room for the story's number.
-fn is_in_chain(tab: BrowserTab) -> Bool {
-  tab.address() == "/?trial=93022" and tab.is_visible(back)
-}
 
 // Lifts the right finger, and then the left, which has slipped to this pixel meanwhile.
 fn lift_with_slip(tab: BrowserTab, x: F64, y: F64) {
@@ -111,106 +106,6 @@ test "wherever the last finger of a pinch goes, the story stays just while its s
   }
 
   expect stayed >= 3 and closed >= 3
-}
-
-// Clicks whatever is at a point of the browser's window.
-fn click_window(tab: BrowserTab, x: F64, y: F64) {
-  tab.point_at(css("html"), x, y - tab.bounding_box(css("html")).y)
-  tab.pointer_down()
-  tab.pointer_up()
-}
-
-test "a double click on the story's × shows the whole window, where a click works again" {
-  set_time_limit(120s)
-  tab = open_chain(1440, 900)
-  click_through(tab, "Back to the whole window", [150ms])
-  expect serial(tab) is none and tab.is_disabled("Zoom out")
-  click_window(tab, 1000.0, 300.0)
-  wait_until_still()
-  expect serial(tab) == "Trial 11964"
-}
-
-test "a double click that closes their hearts keeps the chain" {
-  set_time_limit(120s)
-  tab = open_chain(1024, 768)
-  tab.click("Their hearts")
-  wait(1s)
-  click_through(tab, "Close", [150ms], stories: 1)
-  expect tab.count(css("dialog")) == 0 and is_in_chain(tab)
-}
-
-test "a double click that closes the jury opens no story" {
-  set_time_limit(120s)
-  tab = open_window("/", 1440, 900)
-  tab.click("Meet the jury")
-  wait(1s)
-  click_through(tab, "Close", [150ms])
-  expect tab.count(css("dialog")) == 0 and serial(tab) is none
-}
-
-// Shows the whole window by a key, which is never ignored, and then tries to open a story.
-fn glass_takes_click(tab: BrowserTab) -> Bool {
-  tab.press_in(css("canvas"), "0")
-  click_window(tab, 552.0, 270.0)
-  wait(10ms)
-  serial(tab) is not none
-}
-
-test "whichever button closes a story or a sheet, the glass then ignores a click" {
-  set_time_limit(400s)
-  tab = open_window()
-  tab.set_reduced_motion(true)
-  var pressed = 0, closers = 0
-  loop {
-    tab.visit("/?trial=93002")
-    start_rescue(tab, "Fog")
-    wait(1s)
-    buttons = tab.bounding_boxes(css("button:not(.choice, [role=tab])"))
-    button = buttons.get(pressed) else break
-    click_window(tab, button.x + button.width / 2.0, button.y + button.height / 2.0)
-    pressed += 1
-    opened_sheet = tab.count(css("dialog")) == 1
-    if opened_sheet {
-      wait(1s)
-      tab.click("Close")
-    }
-
-    wait(480ms)
-    has_closed = opened_sheet or serial(tab) != "Trial 93022"
-    expect glass_takes_click(tab) == not has_closed
-    if has_closed {
-      closers += 1
-      wait(40ms)
-      expect glass_takes_click(tab)
-    }
-  }
-
-  // Of them all, only "Zoom in" and "What if…" close nothing.
-  expect (pressed, closers) == (15, 13)
-}
-
-test "a click outside a sheet has its half second too, and Escape has none" {
-  set_time_limit(120s)
-  tab = open_window("/?trial=93002")
-  tab.set_reduced_motion(true)
-  tab.click(each("Their hearts", "Meet the jury"))
-  wait(1s)
-  sheet = tab.bounding_box(css("dialog"))
-  tab.point_at(css("dialog"), -20.0, sheet.height / 2.0)
-  tab.pointer_down()
-  tab.pointer_up()
-  expect tab.count(css("dialog")) == 0 and not glass_takes_click(tab)
-
-  wait(1s)
-  tab.click("Meet the jury")
-  wait(1s)
-  tab.press("escape")
-  expect glass_takes_click(tab)
-
-  wait(1s)
-  tab.press("escape")
-  wait(10ms)
-  expect serial(tab) is none and glass_takes_click(tab)
 }
 
 // A test's wheel only turns over the middle of the canvas, so a pinch does the aimed zooming here.

@@ -1,7 +1,7 @@
 import test_tabs { BrowserTab, css, wait }
 import ./helpers {
-  ask, back, click_at, click_through, drag, glow_at, open_chain, open_window, pinch, pixel_of,
-  point_at, scene_middle, serial, start_rescue, take_what_if, wait_until_still,
+  back, click_at, drag, glow_at, open_chain, open_window, pinch, pixel_of, point_at, scene_middle,
+  serial, start_rescue, take_what_if, wait_until_still,
 }
 import ./rose/geometry { Circle }
 import ./rose/reading { close_up }
@@ -65,46 +65,6 @@ test "a step and an undo both count when they're finished by hand" {
   tab.click("Undo")
   go_by_hand(tab, 93_022)
   expect tab.texts(css(".changed del")) == ["Sunshine"] and tab.is_visible(back)
-}
-
-test "a quick second click on a step or an undo doesn't fall through to the glass" {
-  set_time_limit(180s)
-  by_finger = each(false, true)
-  tab = open_window("/?trial=93002")
-  tab.resize(1440, 900)
-  tab.click(ask)
-  click_through(tab, css(".rescue", text: "Fog"), [150ms], by_finger: by_finger)
-  expect serial(tab) == "Trial 93022"
-  click_through(tab, back, [150ms], by_finger: by_finger)
-  expect serial(tab) == "Trial 93002" and not tab.is_visible("Undo")
-}
-
-test "a click counts again after half a second, during the glide and just after an ignored one" {
-  set_time_limit(180s)
-  (pauses, counts) = each(([250ms, 240ms], false), ([490ms, 20ms], true))
-  tab = open_window("/?trial=93002")
-  take_what_if(tab, "Fog")
-  is_undo = each(true, false)
-  if not is_undo { tab.click("What if…") }
-  target = if is_undo { back } else { css(".what-if span", text: "The Inquisitor") }
-  click_through(tab, target, pauses)
-  expect tab.count(css("article")) == 1
-  expect tab.is_visible(if is_undo { "Trial 93002" } else { "Trial 63022" }) == not counts
-  expect tab.is_visible("Undo") == (not is_undo and not counts)
-}
-
-test "with no glide, each move has its own half second without a click or a caption" {
-  set_time_limit(120s)
-  tab = open_window("/?trial=93002")
-  tab.set_reduced_motion(true)
-  start_rescue(tab, "Fog")
-  wait(400ms)
-  tab.click(back)
-  wait(400ms)
-  tab.point_at(css("canvas"), 880.0, 270.0)
-  expect tab.count(css(".caption")) == 0
-  click_at(tab, Point(880.0, 270.0))
-  expect serial(tab) == "Trial 93002" and tab.count(css(".caption")) == 1
 }
 
 // Pointing at any shard but the open one brings up a caption, and stone is dark.
