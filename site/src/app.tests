@@ -4,26 +4,6 @@ import ./rose/geometry { Point }
 
 with test_tabs
 
-test "a trial heard at random is a lit one, even if the button is pressed twice" {
-  set_time_limit(120s)
-  tab = open_window()
-  tab.click("The duet")
-  tab.click("Hear a trial")
-  wait(500ms)
-  tab.click("Hear a trial")
-  wait_until_still()
-  expect tab.texts(css("article h3"))[3..] == ["The minstrel", "She sings"]
-}
-
-test "with reduced motion, there's no glide to wait for" {
-  set_time_limit(120s)
-  tab = open_window()
-  tab.set_reduced_motion(true)
-  tab.click("Hear a trial")
-  wait(50ms)
-  expect tab.count(css("article")) == 1
-}
-
 test "on a phone, the story begins just beneath the scene, and nothing spills sideways" {
   set_time_limit(120s)
   tab = open_window()

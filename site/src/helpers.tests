@@ -151,3 +151,10 @@ pub fn sky_of(tab: BrowserTab) -> Glow {
   if gold >= 3 and blue == 0 { return :gold }
   if blue >= 3 and gold == 0 { :blue } else { :dark }
 }
+
+// Pointing at any shard but the open one brings up a caption, and stone is dark.
+pub fn expect_own_scene_above(tab: BrowserTab, spot: Point = scene_middle) {
+  point_at(tab, spot)
+  expect tab.count(css("article")) == 1 and tab.count(css(".caption")) == 0
+  expect [0.0, 4.0, 8.0, 12.0].any(down => glow_at(tab, Point(spot.x, spot.y + down)) != :dark)
+}

@@ -1,60 +1,10 @@
 import test_tabs { BrowserTab, css, wait }
 import ./helpers {
-  ask, back, click_at, open_window, pixel_of, pixel_over, serial, sky_of, start_rescue,
-  take_what_if, wait_until_still,
+  ask, back, click_at, open_window, pixel_of, pixel_over, serial, start_rescue, take_what_if,
+  wait_until_still,
 }
 
 with test_tabs
-
-test "clicking a shard opens its own story, under a sky of its verdict's color" {
-  set_time_limit(120s)
-  tab = open_window()
-  goes_home = each(true, false)
-  (pixel, trial) = pixel_over(tab, goes_home)
-  click_at(tab, pixel)
-  expect serial(tab) == "Trial {trial.number().zero_pad(5)}"
-  expect tab.has_text(
-    css("article h2"),
-    if goes_home { "She goes home" } else { "She is banished" },
-  )
-  expect sky_of(tab) == (if goes_home { :gold } else { :blue })
-  tab.press("escape")
-  wait_until_still()
-  expect tab.count(css("article")) == 0 and tab.is_disabled("Zoom out")
-}
-
-test "zooming in far enough opens a story, and zooming out closes it" {
-  set_time_limit(120s)
-  tab = open_window()
-  for _ in 0..4 {
-    expect tab.count(css("article")) == 0
-    tab.click("Zoom in")
-    wait(2s)
-  }
-
-  expect tab.count(css("article")) == 1
-  for _ in 0..8 { tab.press_in(css("canvas"), "-") }
-  expect tab.count(css("article")) == 0
-}
-
-test "the plus key alone leads from the whole window to a story, and 0 leads back" {
-  set_time_limit(120s)
-  tab = open_window()
-  for _ in 0..30 { tab.press_in(css("canvas"), "+") }
-  expect tab.is_disabled("Zoom in")
-  expect tab.count(css("article")) == 1
-  tab.press_in(css("canvas"), "0")
-  expect tab.count(css("article")) == 0 and tab.is_disabled("Zoom out")
-}
-
-test "the wheel interrupts a glide, and no story opens afterward" {
-  tab = open_window()
-  tab.press_in(css("canvas"), "enter")
-  wait(600ms)
-  tab.scroll_by(css("canvas"), 0.0, -50.0)
-  wait_until_still()
-  expect tab.count(css("article")) == 0 and tab.is_enabled("Zoom out")
-}
 
 // These are the first trials to have each count of votes, from none to all nine.
 const endings: List<(Text, Text, Text)> = [

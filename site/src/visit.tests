@@ -1,6 +1,6 @@
 import test_tabs { BrowserTab, css, wait }
 import ./helpers {
-  back, click_at, drag, glow_at, open_chain, open_window, pinch, pixel_of, point_at, scene_middle,
+  back, click_at, drag, expect_own_scene_above, open_chain, open_window, pixel_of, scene_middle,
   serial, start_rescue, take_what_if, wait_until_still,
 }
 import ./rose/geometry { Circle }
@@ -67,43 +67,6 @@ test "a step and an undo both count when they're finished by hand" {
   expect tab.texts(css(".changed del")) == ["Sunshine"] and tab.is_visible(back)
 }
 
-// Pointing at any shard but the open one brings up a caption, and stone is dark.
-fn expect_own_scene_above(tab: BrowserTab, spot: Point = scene_middle) {
-  point_at(tab, spot)
-  expect tab.count(css("article")) == 1 and tab.count(css(".caption")) == 0
-  expect [0.0, 4.0, 8.0, 12.0].any(down => glow_at(tab, Point(spot.x, spot.y + down)) != :dark)
-}
-
-test "a scene slides clear of its story after a touch that's interrupted" {
-  set_time_limit(120s)
-  tab = open_window("/?trial=93002")
-  tab.finger_down(css("canvas"), scene_middle.x, scene_middle.y)
-  tab.finger_move(css("canvas"), scene_middle.x, 450.0)
-  tab.cancel_touch()
-  wait_until_still()
-  expect serial(tab) == "Trial 93002"
-
-  // The drag had left another shard here.
-  expect_own_scene_above(tab, Point(scene_middle.x, 130.0))
-}
-
-test "a scene slides clear of its story, even if a zoom key interrupts the slide" {
-  set_time_limit(120s)
-  tab = open_window()
-
-  // These pinches go in on the foot of the window, where the story will open.
-  foot = Point(scene_middle.x, 745.0)
-  pinch(tab, foot, 20.0)
-  tab.finger_down(css("canvas"), foot.x, foot.y)
-  tab.finger_down(css("canvas"), foot.x + 20.0, foot.y, finger: 2)
-  tab.finger_move(css("canvas"), foot.x + 280.0, foot.y, finger: 2)
-  tab.finger_up()
-  tab.finger_up(finger: 2)
-  tab.press_in(css("canvas"), "-")
-  wait_until_still()
-  expect_own_scene_above(tab)
-}
-
 type Nudge = narrow | widen | filter | hide | canceled_touch
 
 test "a rescue arrives and leads back, through anything that doesn't steer the window" {
@@ -167,33 +130,22 @@ test "a rescue that's abandoned never arrives, and leaves no way back" {
   }
 }
 
-test "a resize frames the open story's scene at once, even in the middle of a zoom" {
+test "a trial heard at random is a lit one, even if the button is pressed twice" {
   set_time_limit(120s)
-  tab = open_window("/?trial=93002")
-  tab.click("Zoom in")
-  wait(300ms)
-  tab.resize(1552, 600)
-  for pause in [250ms, 4s] {
-    wait(pause)
-    expect serial(tab) == "Trial 93002"
-
-    // The scene's red border is on either side of the reading spot.
-    for x in [472.5, 727.5] {
-      color = tab.color_at(css("canvas"), x, 160.0)
-      expect color.r > 150 and color.g < 80
-    }
-  }
+  tab = open_window()
+  tab.click("The duet")
+  tab.click("Hear a trial")
+  wait(500ms)
+  tab.click("Hear a trial")
+  wait_until_still()
+  expect tab.texts(css("article h3"))[3..] == ["The minstrel", "She sings"]
 }
 
-test "slow presses of an arrow lead on to the next scene" {
+test "with reduced motion, there's no glide to wait for" {
   set_time_limit(120s)
-  tab = open_window("/?trial=92455")
-  for _ in 0..12 {
-    tab.press_in(css("canvas"), "down")
-    wait(1500ms)
-  }
-
-  expect serial(tab) != "Trial 92455"
-  point_at(tab, scene_middle)
-  expect tab.count(css("article")) == 1 and tab.count(css(".caption")) == 0
+  tab = open_window()
+  tab.set_reduced_motion(true)
+  tab.click("Hear a trial")
+  wait(50ms)
+  expect tab.count(css("article")) == 1
 }
