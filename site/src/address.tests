@@ -19,3 +19,13 @@ test "the open trial survives a reload, until it's closed" with test_tabs {
   wait_until_still()
   expect tab.address() == "/"
 }
+
+test "an address needs no leading zeros, and opens nothing past the last trial" with test_tabs {
+  set_time_limit(120s)
+  tab = open_window("/?trial=42")
+  expect tab.texts(css(".outcome > *")) == ["She is banished, 6 votes to 3", "Trial 00042"]
+  tab.visit("/?trial=99999")
+  expect tab.texts(css(".outcome > *")) == ["She is banished, 8 votes to 1", "Trial 99999"]
+  tab.visit("/?trial=100000")
+  expect tab.count(css("article")) == 0 and tab.has_text(css(".hint"), "Choose any shard.")
+}

@@ -22,6 +22,14 @@ test "the count and the shares follow the filter" {
   expect tab.texts(css(".count")) == ["She goes home in 13,137 of 100,000 trials"]
 }
 
+test "a little hope is never shown as none" {
+  set_time_limit(120s)
+  tab = open_window()
+  toggle_picks(tab, :antic, ["She bolts"])
+  tab.click(role(:tab, "Weather"))
+  expect tab.texts(css(".share")).join(" ") == "0% 1% 56% 0% <1% <1% <1% 1% 2% <1%"
+}
+
 // The bars for "rain or hail, and asleep", found by holding the trials one by one.
 fn shares_in_a_wet_nap(factor: Factor) -> List<F64> {
   var held = [0.0; 10], won = [0.0; 10]
@@ -100,4 +108,22 @@ test "a vein sets the filter and gives its cause, and is recognized when it's fo
   toggle_picks(tab, :antic, ["She falls asleep"])
   toggle_picks(tab, :weather, ["Rain"])
   expect tab.has_text(css(".cause"), "Rain eases")
+}
+
+test "a vein and its cause give way once another pick is added" {
+  set_time_limit(120s)
+  tab = open_window()
+  tab.click(role(:tab, "Judge"))
+  expect tab.texts(css(".picks")) == ["Each judge has one great petal."]
+
+  tab.click("Hot soup")
+  expect tab.texts(css(".count")) == ["She goes home in 973 of 2,000 trials"]
+  expect tab.texts(css(".veins [aria-pressed=true]")) == ["Hot soup"]
+  expect tab.has_text(css(".cause"), "In the cold, the Abbess feeds the jury first.")
+
+  toggle_picks(tab, :weather, ["Hail"])
+  expect tab.texts(css(".count")) == ["She goes home in 1,158 of 3,000 trials"]
+  expect tab.count(css(".veins [aria-pressed=true]")) == 0
+  expect tab.texts(css(".cause"))
+    == ["Every streak of gold has a cause. Here are six, and the rest are yours to find."]
 }

@@ -111,6 +111,24 @@ test "a double click that closes the jury opens no story" {
   expect tab.count(css("dialog")) == 0 and serial(tab) is none
 }
 
+test "a button that's pressed by a key has its half second, but only if it closes a story" {
+  set_time_limit(120s)
+  tab = open_window("/?trial=93002", 1440, 900)
+  tab.set_reduced_motion(true)
+  tab.press_in("Back to the whole window", "enter")
+  wait(150ms)
+  click_window(tab, 1000.0, 300.0)
+  wait_until_still()
+  expect serial(tab) is none
+
+  tab.click("Zoom in")
+  tab.click("Show all")
+  wait(150ms)
+  click_window(tab, 1000.0, 300.0)
+  wait_until_still()
+  expect serial(tab) == "Trial 11964"
+}
+
 // Shows the whole window by a key, which is never ignored, and then tries to open a story.
 fn glass_takes_click(tab: BrowserTab) -> Bool {
   tab.press_in(css("canvas"), "0")

@@ -119,6 +119,25 @@ test "the rescues keep to the filter and follow it, and those that it hides aren
   expect tab.texts(css(".answer")) == ["Any one of these 5 changes would have sent her home."]
 }
 
+test "each column says so when its only rescues are in the dimmed glass" {
+  set_time_limit(120s)
+  tab = open_window("/?trial=00321")
+  tab.click(ask)
+  expect tab.texts(css(".rescue"))
+    == ["Rain", "Snow", "The Elder", "The forester", "Perrine herself", "She bolts"]
+  toggle_picks(tab, :weather, ["Rain"])
+  expect tab.texts(css(".answer"))
+    == ["This change would have sent her home. The filter hides 5 more."]
+  expect tab.texts(css(".rescue")) == ["Rain"]
+  expect tab.texts(css(".acts .aside")) == [
+    "If instead…",
+    "Another judge would have saved her, but only in the dimmed glass.",
+    "Another witness would have saved her, but only in the dimmed glass.",
+    "Another advocate would have saved her, but only in the dimmed glass.",
+    "She could have saved herself, but only in the dimmed glass.",
+  ]
+}
+
 test "a rescue that's filtered out during its glide still arrives, and is lit all the same" {
   set_time_limit(120s)
   tab = open_window("/?trial=63022")
@@ -165,6 +184,17 @@ test "a filter that hides every rescue gets the blame, and a lit mercy is offere
   wait_until_still()
   expect serial(tab) == "Trial 03162" and sky_of(tab) == :gold
   expect tab.texts(css(".changed h3")) == ["Hail", "The Abbess", "She kneels"]
+}
+
+test "a filter that hides the only rescue counts it as one change" {
+  set_time_limit(120s)
+  tab = open_window("/?trial=00001")
+  tab.click(ask)
+  toggle_picks(tab, :weather, ["Hail"])
+  expect tab.is_visible("The filter hides 1 change that would have.")
+  tab.click("Go to the nearest mercy in the lit glass, 2 changes away")
+  wait_until_still()
+  expect tab.texts(css(".outcome > *")) == ["She goes home, 5 votes to 4", "Trial 00060"]
 }
 
 test "the nearest mercy keeps to the filter, and follows it while it's on offer" {

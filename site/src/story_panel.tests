@@ -97,6 +97,19 @@ test "the story shows each act, whom it moved, and how the vote then stood" {
   expect tab.count(css(".hands .merciful")) == 2 + 3 + 1 + 4 + 8
 }
 
+test "the what-ifs, the rescues and the acts take each other's place" {
+  set_time_limit(120s)
+  tab = open_window("/?trial=93002")
+  parts = [".what-if", ".rescue", ".ending", ".telling"]
+  tab.click(ask)
+  tab.click("What if…")
+  expect parts.map(part => tab.count(css(part))) == [45, 0, 0, 0]
+  tab.click(ask)
+  expect parts.map(part => tab.count(css(part))) == [0, 5, 1, 0]
+  tab.click("Read the story again")
+  expect parts.map(part => tab.count(css(part))) == [0, 0, 1, 5]
+}
+
 fn expect_no_comparison(tab: BrowserTab) {
   expect tab.count(css(".telling")) == 5
   expect tab.count(css(".changed, .different, details, .turned-votes, .hands em")) == 0

@@ -1,6 +1,8 @@
 // Clicks and taps on the glass.
 import test_tabs { css, wait }
-import ../helpers { click_at, open_window, pixel_over, point_at, serial, sky_of, wait_until_still }
+import ../helpers {
+  click_at, on_canvas, open_window, pixel_over, point_at, serial, sky_of, wait_until_still,
+}
 
 with test_tabs
 
@@ -44,4 +46,18 @@ test "a touch that's interrupted opens nothing, and the next tap still works" {
   tab.tap(css("canvas"))
   wait_until_still()
   expect tab.count(css("article")) == 1
+}
+
+test "a click opens nothing with the right button, or outside the rim" {
+  set_time_limit(120s)
+  tab = open_window("/", 1440, 900)
+  shard = on_canvas(tab, 1000.0, 300.0)
+  point_at(tab, shard)
+  tab.right_click(css("canvas"))
+  wait_until_still()
+  expect serial(tab) is none
+  click_at(tab, on_canvas(tab, 400.0, 850.0))
+  expect serial(tab) is none
+  click_at(tab, shard)
+  expect serial(tab) == "Trial 11964"
 }
