@@ -4,7 +4,7 @@ import ./court/comparison { Comparison, Contrast, Mark }
 import ./court/hearing { hold }
 import ./court/jury { Juror, Jury, Votes }
 import ./court/story { Effect, Passage, ending_of, list_names, name_jurors, story_of, verdict_of }
-import ./court/trail { undo_label }
+import ./court/chain { undo_label }
 import ./court/trial { Trial }
 import ./jury_sheet { TheirHearts }
 import ./rescues { Rescues }

@@ -1,7 +1,7 @@
 // Where the reader is looking and whose story is open. They're one value, so they can't drift
 // apart.
 import ../court/comparison { Comparison, compare }
-import ../court/trail { Move, Trail }
+import ../court/chain { Move, Chain }
 import ../court/trial { Trial }
 import ./camera { Camera, Frame }
 import ./geometry { Circle, Point }
@@ -48,7 +48,7 @@ pub type Outlook {
   pub readonly camera: Camera,
   pub readonly phase: Phase,
   subject: Subject?,
-  trail: Trail,
+  chain: Chain,
 }
   // No story stays open once a move has taken its scene off the canvas, or during a glide to
   // somewhere else. That a goal's own camera shows its scene is only tested.
@@ -63,8 +63,8 @@ pub type Outlook {
   }
   // A glide ends with its goal framed for the canvas as it is now.
   claim if @phase is :arrived(goal) { identical(@camera, goal.camera(@frame)) }
-  // No story opens without the trail knowing, so the trail's way back is the open story's.
-  claim if @subject is some(subject) { @trail.latest == subject.trial }
+  // No story opens without the chain knowing, so the chain's way back is the open story's.
+  claim if @subject is some(subject) { @chain.latest == subject.trial }
 
 pub fn Outlook.new(goal: Goal, frame: Frame) -> Outlook {
   claim result.told() == goal.subject()?.trial and result.way_back() is none
@@ -74,7 +74,7 @@ pub fn Outlook.new(goal: Goal, frame: Frame) -> Outlook {
     camera: Camera {},
     phase: :gliding(goal),
     subject: none,
-    trail: Trail(),
+    chain: Chain(),
   }
 
   outlook.arrive()
@@ -86,10 +86,10 @@ pub fn Outlook.told(self) -> Trial? { @subject?.trial }
 
 // The story before the open one in the chain of steps.
 pub fn Outlook.way_back(self) -> Trial? {
-  claim result == if @told() is none { none } else { @trail.earlier.last() }
+  claim result == if @told() is none { none } else { @chain.earlier.last() }
   claim result is none or result != @told()
 
-  if @subject is none { none } else { @trail.way_back() }
+  if @subject is none { none } else { @chain.way_back() }
 }
 
 // The open story is compared with the one that going back leads to, and never with any other.
@@ -102,9 +102,9 @@ pub fn Outlook.comparison(self) -> Comparison? {
   compare(try @way_back(), try @told())
 }
 
-// The trail hears of each story that opens, and closing one leaves it alone.
-spec fn Outlook.follows_on_from(self, before: Trail) -> Bool {
-  if @told() is some(trial) { @trail.follows(before, trial) } else { identical(@trail, before) }
+// The chain hears of each story that opens, and closing one leaves it alone.
+spec fn Outlook.follows_on_from(self, before: Chain) -> Bool {
+  if @told() is some(trial) { @chain.follows(before, trial) } else { identical(@chain, before) }
 }
 
 fn if_in_sight(subject: Subject?, camera: Camera, frame: Frame) -> Subject? {
@@ -113,7 +113,7 @@ fn if_in_sight(subject: Subject?, camera: Camera, frame: Frame) -> Subject? {
 
 // An open story's scene is framed afresh. A glide to any other carries on.
 pub fn Outlook.resize(edit self, frame: Frame) {
-  claim identical(@frame, frame) and @told() == old @told() and identical(@trail, old @trail)
+  claim identical(@frame, frame) and @told() == old @told() and identical(@chain, old @chain)
   claim @told() is not none or identical(@phase, old @phase)
 
   @frame = frame
@@ -122,7 +122,7 @@ pub fn Outlook.resize(edit self, frame: Frame) {
 }
 
 pub fn Outlook.set_off(edit self, goal: Goal) {
-  claim identical(@phase, :gliding(goal)) and identical(@trail, old @trail)
+  claim identical(@phase, :gliding(goal)) and identical(@chain, old @chain)
 
   is_staying = @told() == goal.subject()?.trial
   @subject = if is_staying { if_in_sight(@subject, @camera, @frame) } else { none }
@@ -130,16 +130,16 @@ pub fn Outlook.set_off(edit self, goal: Goal) {
 }
 
 pub fn Outlook.intend(edit self, move: Move) {
-  claim @trail.intended == move
-  claim @trail.latest == (old @trail).latest and @trail.earlier == (old @trail).earlier
-  claim identical(self, Outlook { ..old self, trail: @trail })
+  claim @chain.intended == move
+  claim @chain.latest == (old @chain).latest and @chain.earlier == (old @chain).earlier
+  claim identical(self, Outlook { ..old self, chain: @chain })
 
-  @trail.intend(move)
+  @chain.intend(move)
 }
 
 // This is one frame of a glide. It does nothing once something else has taken over.
 pub fn Outlook.fly_through(edit self, camera: Camera) {
-  claim identical(@phase, old @phase) and identical(@trail, old @trail)
+  claim identical(@phase, old @phase) and identical(@chain, old @chain)
   claim if @phase is :gliding(_) { identical(@camera, camera) } else { identical(self, old self) }
 
   if @phase is not :gliding(_) { return }
@@ -155,13 +155,13 @@ pub fn Outlook.arrive(edit self) {
     identical(self, old self)
   }
 
-  claim @follows_on_from(old @trail)
+  claim @follows_on_from(old @chain)
 
   :gliding(goal) = copy @phase else return
   @phase = :arrived(goal)
   @camera = goal.camera(@frame)
   @subject = goal.subject()
-  if @subject is some(subject) { @trail.reach(subject.trial) }
+  if @subject is some(subject) { @chain.reach(subject.trial) }
 }
 
 pub fn Outlook.trial_under(self, pixel: Point, glazing: Glazing) -> Trial? {
@@ -172,7 +172,7 @@ pub fn Outlook.trial_under(self, pixel: Point, glazing: Glazing) -> Trial? {
 // that's pointed at, and backing away keeps the story that's open.
 pub fn Outlook.steer(edit self, from: Point, to: Point, growth: F64, glazing: Glazing) {
   spec pixel = if growth > 1.0 { to } else { reading_spot(old @frame) }
-  claim @phase is :steered and @follows_on_from(old @trail)
+  claim @phase is :steered and @follows_on_from(old @chain)
   claim @told() is none
     or (growth < 1.0 and @told() == old @told())
     or @told() == @trial_under(pixel, glazing)
@@ -197,12 +197,12 @@ pub fn Outlook.steer(edit self, from: Point, to: Point, growth: F64, glazing: Gl
 
   @camera = camera
   @phase = :steered
-  if @subject is some(subject) { @trail.reach(subject.trial) }
+  if @subject is some(subject) { @chain.reach(subject.trial) }
 }
 
 // Moves the glass at one pixel to another, and opens no story, however far that is.
 pub fn Outlook.slide(edit self, from: Point, to: Point) {
-  claim @phase is :steered and identical(@trail, old @trail)
+  claim @phase is :steered and identical(@chain, old @chain)
   claim identical(@camera, (old @camera).dragged(from, to, 1.0, @frame))
   claim if old @subject is some(subject) and is_in_sight(subject.room, @camera, @frame) {
     @told() == subject.trial
@@ -234,7 +234,7 @@ pub fn Outlook.zoom(edit self, growth: F64, glazing: Glazing) {
     @told() is not none and (old @told() is none or @told() == old @told())
   }
 
-  claim @follows_on_from(old @trail)
+  claim @follows_on_from(old @chain)
 
   @set_off(@goal_of_zoom(growth, glazing))
   @arrive()
@@ -242,7 +242,7 @@ pub fn Outlook.zoom(edit self, growth: F64, glazing: Glazing) {
 
 // Ends a gesture. If the scene is left under its own story, a glide sets off to bring it out.
 pub fn Outlook.settle(edit self) {
-  claim @phase is not :steered and @told() == old @told() and identical(@trail, old @trail)
+  claim @phase is not :steered and @told() == old @told() and identical(@chain, old @chain)
   claim old @phase is :steered or identical(self, old self)
 
   if @phase is not :steered { return }

@@ -122,7 +122,7 @@ test "whatever interrupts a chain, each story has its own scene and a true way b
       promised = []
     }
 
-    expect outlook.trail.earlier + [trial] == chain
+    expect outlook.chain.earlier + [trial] == chain
     expect outlook.way_back() == chain[..chain.size - 1].last()
 
     (room, frame) = (window.shard_of(trial).room, outlook.frame)

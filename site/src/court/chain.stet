@@ -4,7 +4,7 @@ import ./trial { Trial }
 
 pub type Move = step(Trial) | undo
 
-pub type Trail {
+pub type Chain {
   // The story that was opened last, which may have closed since.
   pub readonly latest: Trial? = none,
 
@@ -18,18 +18,18 @@ pub type Trail {
   claim every at in 1..@earlier.size { @earlier[at - 1] != @earlier[at] }
   claim @earlier.is_empty() or (@latest is some(trial) and @earlier.last() != trial)
 
-pub fn Trail.new() -> Trail { Trail {} }
+pub fn Chain.new() -> Chain { Chain {} }
 
-pub fn Trail.way_back(self) -> Trial? { @earlier.last() }
+pub fn Chain.way_back(self) -> Trial? { @earlier.last() }
 
-pub fn Trail.intend(edit self, move: Move) {
+pub fn Chain.intend(edit self, move: Move) {
   claim @intended == move and @latest == old @latest and @earlier == old @earlier
 
   @intended = move
 }
 
-// What opening a story does to a trail.
-pub spec fn Trail.follows(self, before: Trail, opened: Trial) -> Bool {
+// What opening a story does to a chain.
+pub spec fn Chain.follows(self, before: Chain, opened: Trial) -> Bool {
   // Opening the same story again changes nothing, so an interrupted glide loses nothing.
   if before.latest == opened { return identical(self, before) }
   if @latest != opened or @intended is not none { return false }
@@ -42,7 +42,7 @@ pub spec fn Trail.follows(self, before: Trail, opened: Trial) -> Bool {
   }
 }
 
-pub fn Trail.reach(edit self, trial: Trial) {
+pub fn Chain.reach(edit self, trial: Trial) {
   claim @follows(old self, trial)
 
   if @latest == trial { return }
@@ -62,13 +62,13 @@ pub fn Trail.reach(edit self, trial: Trial) {
 pub proof fn an_undo_takes_back_its_step(
   here: Trial,
   there: Trial,
-  start: Trail,
-  stepped: Trail,
-  undone: Trail,
+  start: Chain,
+  stepped: Chain,
+  undone: Chain,
 ) {
   require start.latest == here and start.intended == Move.step(there) and there != here
   require stepped.follows(start, there)
-  require undone.follows(Trail { ..stepped, intended: Move.undo }, here)
+  require undone.follows(Chain { ..stepped, intended: Move.undo }, here)
   claim stepped.way_back() == here
   claim undone.latest == here and undone.earlier == start.earlier
 }
