@@ -6,9 +6,9 @@ fn parse_trial(digits: Str) -> Trial? { Trial.numbered(try TrialNumber.of(try di
 
 pub fn linked_trial() -> Trial? { parse_trial(try router.query("trial")) }
 
-pub fn link_to(told: Trial?) {
-  if told == linked_trial() { return }
-  if told is some(trial) {
+pub fn link_to(open_trial: Trial?) {
+  if open_trial == linked_trial() { return }
+  if open_trial is some(trial) {
     router.replace("?trial={trial.number().zero_pad(5)}")
   } else {
     router.replace("?")

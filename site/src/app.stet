@@ -17,12 +17,12 @@ view Page() {
     <div
       id="story"
       class="beneath"
-      class.open={visit.told is not none}
+      class.open={visit.open_trial is not none}
       style.--story-height="{visit.frame.story_height}px"
       tabindex="-1"
       aria-live="polite"
     >
-      if visit.told is some(trial) { <StoryPanel key={trial.number()} trial={trial}/> }
+      if visit.open_trial is some(trial) { <StoryPanel key={trial.number()} trial={trial}/> }
     </div>
     <aside>
       <div class="invitations">

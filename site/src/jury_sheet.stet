@@ -4,7 +4,7 @@ import widgets/tabs
 import ./art/piece { Piece, ink }
 import ./art/scene { bust }
 import ./court/jury { Feeling, Juror, Jury }
-import ./court/moments { Glimpse, moments_of }
+import ./court/moments { JuryMoment, moments_of }
 import ./court/trial { Factor, Trial }
 import ./visit
 
@@ -37,7 +37,7 @@ pub view MeetTheJury() {
   <button on.click={@is_open = true}>"Meet the jury"</button>
   if @is_open {
     <Sheet title={title_after(none)} on.close={@is_open = false}>
-      <Jurors moment={Glimpse.at_dawn()}/>
+      <Jurors moment={JuryMoment.at_dawn()}/>
     </Sheet>
   }
 }
@@ -108,13 +108,13 @@ view Room(jury: Jury) {
   </div>
 }
 
-view Jurors(moment: Glimpse) {
+view Jurors(moment: JuryMoment) {
   <ul>
     for juror in Juror.all { <JurorCard juror={juror} moment={moment}/> }
   </ul>
 }
 
-view JurorCard(juror: Juror, moment: Glimpse) {
+view JurorCard(juror: Juror, moment: JuryMoment) {
   heart = moment.jury.heart(juror)
 
   <li class.merciful={heart.is_merciful()}>

@@ -39,13 +39,13 @@ pub view Rescues(trial: Trial) {
       for factor in Factor.all {
         others = @found.lit.filter(other => trial.first_difference(other) == factor)
         has_dimmed = @found.dimmed.any(other => trial.first_difference(other) == factor)
-        <Alternatives trial={trial} factor={factor} others={others} has_dimmed={has_dimmed}/>
+        <RescueColumn trial={trial} factor={factor} others={others} has_dimmed={has_dimmed}/>
       }
     </ol>
   }
 }
 
-view Alternatives(trial: Trial, factor: Factor, others: [Trial], has_dimmed: Bool) {
+view RescueColumn(trial: Trial, factor: Factor, others: [Trial], has_dimmed: Bool) {
   <li>
     <h3>{trial.label(factor)}</h3>
     <p class="aside">

@@ -18,7 +18,7 @@ live sight = Sight {
   camera: visit.camera,
   frame: visit.frame,
   filter: visit.filter,
-  told: visit.told,
+  open_trial: visit.open_trial,
 }
 
 // The story is given just this much of the canvas, and each scene is framed above it.
@@ -146,7 +146,7 @@ pub view Stage() {
       on.wheel={steer_by_wheel(event)}
       on.keydown={steer_by_key(event)}
     ></canvas>
-    if @pointed_at is some(trial) and visit.told != trial {
+    if @pointed_at is some(trial) and visit.open_trial != trial {
       <Caption trial={trial}/>
     } else if visit.camera.zoom == 1.0 {
       <p class="hint">"Choose any shard." <span>"Scroll or pinch to go closer."</span></p>

@@ -26,24 +26,24 @@ var outlook = Outlook(
 pub live frame = @outlook.frame
 pub live camera = @outlook.camera
 pub live is_gliding = @outlook.phase is :gliding(_)
-pub live told = @outlook.told()
+pub live open_trial = @outlook.open_trial()
 pub live way_back = @outlook.way_back()
 pub live comparison = @outlook.comparison()
 pub live is_ignoring_taps = ignore_taps.running
 
 task follow_in_address {
-  restart on @told
+  restart on @open_trial
 
   // Browsers limit how often the address may change, and a drag passes over many shards.
   await sleep(300ms)
-  link_to(@told)
+  link_to(@open_trial)
 }
 
 // On a narrow screen, the page may have been scrolled past the place where a story begins. Going
 // back there leaves the canvas where it is, so it's safe in the middle of a gesture.
 task scroll_back_to_story {
-  run while @told is not none
-  restart on @told
+  run while @open_trial is not none
+  restart on @open_trial
 
   await next_draw()
   canvas = page.rect("canvas") else panic("the canvas is always drawn")
@@ -90,9 +90,9 @@ pub action ignore_taps() {
 
 // Every button sets off through this, since a story closes as a glide to anywhere else starts.
 fn glide_by_button(goal: Goal) {
-  was_open = @told is not none
+  was_open = @open_trial is not none
   glide(goal)
-  if was_open and @told is none { ignore_taps() }
+  if was_open and @open_trial is none { ignore_taps() }
 }
 
 fn open(trial: Trial) { glide_by_button(:close_up(Subject(trial, @glazing))) }
@@ -158,7 +158,7 @@ action glide(goal: Goal, pause: Duration = 0s) {
 
   // On a narrow screen, this also scrolls the title away, to leave more room for the story.
   await next_draw()
-  if @told is not none { Window.scroll_to("story") }
+  if @open_trial is not none { Window.scroll_to("story") }
 }
 
 fn fly_to(destination: Camera) {

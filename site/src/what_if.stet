@@ -18,7 +18,7 @@ pub view WhatIfs(trial: Trial) {
             if what_if.trial == trial {
               <p class="own" aria-current="true"><span>{trial.label(factor)}</span><i>"now"</i></p>
             } else {
-              <Alternative what_if={what_if} factor={factor}/>
+              <WhatIfButton what_if={what_if} factor={factor}/>
             }
           }
         </div>
@@ -27,7 +27,7 @@ pub view WhatIfs(trial: Trial) {
   </ol>
 }
 
-view Alternative(what_if: WhatIf, factor: Factor) {
+view WhatIfButton(what_if: WhatIf, factor: Factor) {
   live label = what_if.trial.label(factor)
   live outcome = if what_if.goes_home { "she goes home" } else { "she is banished" }
 

@@ -6,20 +6,20 @@ import ./trial { Factor, Trial, TrialNumber, each_combination_has_one_number, tr
 
 fn votes_in(number: TrialNumber) -> Votes { hold(Trial.numbered(number)).votes_for_mercy() }
 
-pub type Census { tallies: List<Votes> }
-  claim @tallies.size == trial_count
-  claim every number in 0..trial_count { @tallies[number] == votes_in(number) }
+pub type Census { votes_by_number: List<Votes> }
+  claim @votes_by_number.size == trial_count
+  claim every number in 0..trial_count { @votes_by_number[number] == votes_in(number) }
 
 pub fn Census.new() -> Census {
-  var tallies = List<Votes>()
-  for number in 0..trial_count { tallies.push(votes_in(number)) }
-  Census { tallies }
+  var votes_by_number = List<Votes>()
+  for number in 0..trial_count { votes_by_number.push(votes_in(number)) }
+  Census { votes_by_number }
 }
 
 pub fn Census.votes(self, trial: Trial) -> Votes {
   claim result == hold(trial).votes_for_mercy()
 
-  @tallies[trial.number()]
+  @votes_by_number[trial.number()]
 }
 
 pub fn Census.goes_home(self, trial: Trial) -> Bool {
@@ -108,7 +108,9 @@ pub fn Census.nearest_mercy(self, trial: Trial, filter: Filter) -> Trial? {
   var best: Trial? = none
   for number in 0..trial_count {
     invariant every seen: Trial {
-      if seen.number() < number and @tallies[seen.number()] >= majority and filter.allows(seen) {
+      if seen.number() < number
+          and @votes_by_number[seen.number()] >= majority
+          and filter.allows(seen) {
         best is some(nearest) and trial.distance_to(nearest) <= trial.distance_to(seen)
       }
     }

@@ -5,14 +5,17 @@ test "the census agrees with a trial that's held afresh" (trial: Trial) {
 }
 
 test "the window is mostly blue" {
-  expect every_trial.tallies.count(votes => votes >= 5) == 13_137
+  expect every_trial.votes_by_number.count(votes => votes >= 5) == 13_137
 }
 
 // This only changes when an event's effects do, or the trials in which it happens. Rewording a
 // sentence should leave it alone.
 test "a link that was sent to a friend still leads to the same vote" {
   var fingerprint = 0
-  for votes in every_trial.tallies { fingerprint = (fingerprint * 31 + votes) % 1_000_000_007 }
+  for votes in every_trial.votes_by_number {
+    fingerprint = (fingerprint * 31 + votes) % 1_000_000_007
+  }
+
   expect fingerprint == 355_740_291
 }
 
@@ -41,12 +44,12 @@ test "each trial has as many rescues as there are winning changes to one digit" 
   set_time_limit(120s)
   var hopeless = 0
   for number in 0..trial_count {
-    if every_trial.tallies[number] >= 5 { continue }
+    if every_trial.votes_by_number[number] >= 5 { continue }
     var winning = 0
     for place in [1, 10, 100, 1000, 10_000] {
       for digit in 0..10 {
         changed = number + (digit - number / place % 10) * place
-        if every_trial.tallies[changed] >= 5 { winning += 1 }
+        if every_trial.votes_by_number[changed] >= 5 { winning += 1 }
       }
     }
 
@@ -79,7 +82,7 @@ fn changes_between(from: Int, to: Int) -> Int {
 
 fn lit_acquittals(picks: [Pick]) -> List<Int> {
   var numbers = List.filled_by(trial_count, number => Int(number))
-  numbers.retain(number => every_trial.tallies[number] >= 5)
+  numbers.retain(number => every_trial.votes_by_number[number] >= 5)
   for factor in Factor.all {
     digits = picks.filter(pick => pick.factor == factor).map(pick => Int(pick.choice))
     numbers.retain(number => digits.is_empty() or digits.has(digit_of(number, factor)))

@@ -7,20 +7,20 @@ import ./story { story_of }
 import ./trial { Factor, Trial }
 
 // `act` is the one that has just ended, and `before` is the jury that it found. Dawn has no act.
-pub data Glimpse { act: Factor?, before: Jury, jury: Jury }
+pub data JuryMoment { act: Factor?, before: Jury, jury: Jury }
 
-pub fn Glimpse.at_dawn() -> Glimpse {
-  Glimpse { act: none, before: Jury.at_dawn(), jury: Jury.at_dawn() }
+pub fn JuryMoment.at_dawn() -> JuryMoment {
+  JuryMoment { act: none, before: Jury.at_dawn(), jury: Jury.at_dawn() }
 }
 
 // This is read from the hearts and not from the event, since a feeling stops at its limits.
-pub fn Glimpse.shift(self, juror: Juror, feeling: Feeling) -> Int {
+pub fn JuryMoment.shift(self, juror: Juror, feeling: Feeling) -> Int {
   claim @before.heart(juror).strength(feeling) + result == @jury.heart(juror).strength(feeling)
 
   @jury.heart(juror).strength(feeling) - @before.heart(juror).strength(feeling)
 }
 
-pub fn moments_of(trial: Trial) -> List<Glimpse> {
+pub fn moments_of(trial: Trial) -> List<JuryMoment> {
   // They run from dawn, when nothing has moved, to the very jury that voted.
   claim result.size == 6 and result[5].jury == hold(trial)
   claim result[0].act is none
@@ -39,6 +39,6 @@ pub fn moments_of(trial: Trial) -> List<Glimpse> {
   claim story_of(trial)[4].event == antic(trial, result[4].jury.mood())
 
   after_acts = story_of(trial)
-    .map(passage => Glimpse { act: passage.act, before: passage.before, jury: passage.after })
-  [Glimpse.at_dawn()] + after_acts
+    .map(passage => JuryMoment { act: passage.act, before: passage.before, jury: passage.after })
+  [JuryMoment.at_dawn()] + after_acts
 }

@@ -1,4 +1,4 @@
-fn Glimpse.totals(self) -> List<Int> { Feeling.all.map(feeling => @jury.total(feeling)) }
+fn JuryMoment.totals(self) -> List<Int> { Feeling.all.map(feeling => @jury.total(feeling)) }
 
 test "the knight's fainting soothes everyone, and still leaves the room angry" {
   moments = moments_of(Trial.numbered(60_448))

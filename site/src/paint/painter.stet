@@ -38,7 +38,7 @@ pub fn Painter.paint(edit self, sight: Sight, glazing: Glazing) -> Bool {
   @scenes.paint(@pen, sight, glazing)
   @add_glow(0.5 - 0.06 * sight.camera.zoom)
 
-  trial = sight.told else {
+  trial = sight.open_trial else {
     @spotlight = 0.0
     return is_complete
   }

@@ -6,7 +6,7 @@ import ../rose/geometry { Bounds, origin }
 import ./pen { Pen }
 
 // All that decides what the canvas shows.
-pub data Sight { camera: Camera, frame: Frame, filter: Filter, told: Trial? }
+pub data Sight { camera: Camera, frame: Frame, filter: Filter, open_trial: Trial? }
 
 pub fn Sight.bounds(self) -> Bounds { @camera.in_view(@frame) }
 
@@ -21,4 +21,4 @@ pub fn Sight.aim(self, pen: Pen) {
 }
 
 // A rescue may lead outside the filter, so the open trial is always lit.
-pub fn Sight.is_lit(self, trial: Trial) -> Bool { @filter.allows(trial) or @told == trial }
+pub fn Sight.is_lit(self, trial: Trial) -> Bool { @filter.allows(trial) or @open_trial == trial }

@@ -67,7 +67,7 @@ pub type Outlook {
   claim if @subject is some(subject) { @chain.latest == subject.trial }
 
 pub fn Outlook.new(goal: Goal, frame: Frame) -> Outlook {
-  claim result.told() == goal.subject()?.trial and result.way_back() is none
+  claim result.open_trial() == goal.subject()?.trial and result.way_back() is none
 
   var outlook = Outlook {
     frame,
@@ -81,13 +81,12 @@ pub fn Outlook.new(goal: Goal, frame: Frame) -> Outlook {
   outlook
 }
 
-// The trial whose story is open.
-pub fn Outlook.told(self) -> Trial? { @subject?.trial }
+pub fn Outlook.open_trial(self) -> Trial? { @subject?.trial }
 
 // The story before the open one in the chain of steps.
 pub fn Outlook.way_back(self) -> Trial? {
-  claim result == if @told() is none { none } else { @chain.earlier.last() }
-  claim result is none or result != @told()
+  claim result == if @open_trial() is none { none } else { @chain.earlier.last() }
+  claim result is none or result != @open_trial()
 
   if @subject is none { none } else { @chain.way_back() }
 }
@@ -95,16 +94,20 @@ pub fn Outlook.way_back(self) -> Trial? {
 // The open story is compared with the one that going back leads to, and never with any other.
 pub fn Outlook.comparison(self) -> Comparison? {
   claim (result is none) == (@way_back() is none)
-  claim if @way_back() is some(earlier) and @told() is some(trial) {
+  claim if @way_back() is some(earlier) and @open_trial() is some(trial) {
     result == compare(earlier, trial)
   }
 
-  compare(try @way_back(), try @told())
+  compare(try @way_back(), try @open_trial())
 }
 
 // The chain hears of each story that opens, and closing one leaves it alone.
 spec fn Outlook.follows_on_from(self, before: Chain) -> Bool {
-  if @told() is some(trial) { @chain.follows(before, trial) } else { identical(@chain, before) }
+  if @open_trial() is some(trial) {
+    @chain.follows(before, trial)
+  } else {
+    identical(@chain, before)
+  }
 }
 
 fn if_in_sight(subject: Subject?, camera: Camera, frame: Frame) -> Subject? {
@@ -113,8 +116,10 @@ fn if_in_sight(subject: Subject?, camera: Camera, frame: Frame) -> Subject? {
 
 // An open story's scene is framed afresh. A glide to any other carries on.
 pub fn Outlook.resize(edit self, frame: Frame) {
-  claim identical(@frame, frame) and @told() == old @told() and identical(@chain, old @chain)
-  claim @told() is not none or identical(@phase, old @phase)
+  claim identical(@frame, frame)
+    and @open_trial() == old @open_trial()
+    and identical(@chain, old @chain)
+  claim @open_trial() is not none or identical(@phase, old @phase)
 
   @frame = frame
   if @subject is some(subject) { @phase = :arrived(:close_up(subject)) }
@@ -124,7 +129,7 @@ pub fn Outlook.resize(edit self, frame: Frame) {
 pub fn Outlook.set_off(edit self, goal: Goal) {
   claim identical(@phase, :gliding(goal)) and identical(@chain, old @chain)
 
-  is_staying = @told() == goal.subject()?.trial
+  is_staying = @open_trial() == goal.subject()?.trial
   @subject = if is_staying { if_in_sight(@subject, @camera, @frame) } else { none }
   @phase = :gliding(goal)
 }
@@ -150,7 +155,7 @@ pub fn Outlook.fly_through(edit self, camera: Camera) {
 // The goal's story opens on arrival, so that no story is ever under another trial's scene.
 pub fn Outlook.arrive(edit self) {
   claim if old @phase is :gliding(goal) {
-    identical(@phase, :arrived(goal)) and @told() == goal.subject()?.trial
+    identical(@phase, :arrived(goal)) and @open_trial() == goal.subject()?.trial
   } else {
     identical(self, old self)
   }
@@ -173,13 +178,13 @@ pub fn Outlook.trial_under(self, pixel: Point, glazing: Glazing) -> Trial? {
 pub fn Outlook.steer(edit self, from: Point, to: Point, growth: F64, glazing: Glazing) {
   spec pixel = if growth > 1.0 { to } else { reading_spot(old @frame) }
   claim @phase is :steered and @follows_on_from(old @chain)
-  claim @told() is none
-    or (growth < 1.0 and @told() == old @told())
-    or @told() == @trial_under(pixel, glazing)
+  claim @open_trial() is none
+    or (growth < 1.0 and @open_trial() == old @open_trial())
+    or @open_trial() == @trial_under(pixel, glazing)
 
   // From near enough, the shard that's aimed at is never left in sight with no story open.
   claim if @trial_under(pixel, glazing) is some(trial) {
-    @told() is not none
+    @open_trial() is not none
       or @camera.zoom < story_zoom
       or not is_in_sight(glazing.shard_of(trial).room, @camera, @frame)
   }
@@ -205,9 +210,9 @@ pub fn Outlook.slide(edit self, from: Point, to: Point) {
   claim @phase is :steered and identical(@chain, old @chain)
   claim identical(@camera, (old @camera).dragged(from, to, 1.0, @frame))
   claim if old @subject is some(subject) and is_in_sight(subject.room, @camera, @frame) {
-    @told() == subject.trial
+    @open_trial() == subject.trial
   } else {
-    @told() is none
+    @open_trial() is none
   }
 
   camera = @camera.dragged(from, to, 1.0, @frame)
@@ -231,7 +236,7 @@ pub fn Outlook.goal_of_zoom(self, growth: F64, glazing: Glazing) -> Goal {
 pub fn Outlook.zoom(edit self, growth: F64, glazing: Glazing) {
   // Going near enough always finds a story, and it's the open one if there is one.
   claim if (old @camera).zoom * growth >= story_zoom {
-    @told() is not none and (old @told() is none or @told() == old @told())
+    @open_trial() is not none and (old @open_trial() is none or @open_trial() == old @open_trial())
   }
 
   claim @follows_on_from(old @chain)
@@ -242,7 +247,9 @@ pub fn Outlook.zoom(edit self, growth: F64, glazing: Glazing) {
 
 // Ends a gesture. If the scene is left under its own story, a glide sets off to bring it out.
 pub fn Outlook.settle(edit self) {
-  claim @phase is not :steered and @told() == old @told() and identical(@chain, old @chain)
+  claim @phase is not :steered
+    and @open_trial() == old @open_trial()
+    and identical(@chain, old @chain)
   claim old @phase is :steered or identical(self, old self)
 
   if @phase is not :steered { return }

@@ -34,10 +34,10 @@ test "backing away keeps a story only while its scene is on the canvas" {
   scene_middle = Point(464.0, 235.0)
   (from, to) = (Point(900.0, scene_middle.y), Point(500.0, scene_middle.y))
   outlook.steer(from, to, 0.95, rose)
-  expect outlook.told() == trial
+  expect outlook.open_trial() == trial
   outlook.steer(from, to, 0.95, rose)
-  expect outlook.told() is some(other) and other != trial
-  expect outlook.told() == outlook.trial_under(scene_middle, rose)
+  expect outlook.open_trial() is some(other) and other != trial
+  expect outlook.open_trial() == outlook.trial_under(scene_middle, rose)
 }
 
 table Growth | amount: F64 {
@@ -78,11 +78,11 @@ fn Outlook.take_step(edit self, step: Step, rose: Glazing) {
       @fly_through(Flight(@camera, goal.camera(@frame)).camera_at(F64(progress) / 255.0))
     }
     :land => @arrive()
-    :choose_rescue => if @told() == banished {
+    :choose_rescue => if @open_trial() == banished {
       @intend(:step(saved))
       @set_off(:close_up(Subject(saved, rose)))
     }
-    :choose_weather(weather) => if @told() is some(trial) and trial.weather != weather {
+    :choose_weather(weather) => if @open_trial() is some(trial) and trial.weather != weather {
       @intend(:step(Trial { ..trial, weather }))
       @set_off(:close_up(Subject(Trial { ..trial, weather }, rose)))
     }
@@ -105,7 +105,7 @@ test "whatever interrupts a chain, each story has its own scene and a true way b
   // The model keeps the whole chain, and the chain as it will be if the last choice is reached.
   var chain: List<Trial> = [banished], promised = List<Trial>()
   for step in [Step.choose_rescue] + steps + [Step.let_go, :land] {
-    if outlook.told() is some(open) {
+    if outlook.open_trial() is some(open) {
       match step {
         :choose_rescue if open == banished => promised = chain + [saved]
         :choose_weather(weather) if weather != open.weather =>
@@ -116,7 +116,7 @@ test "whatever interrupts a chain, each story has its own scene and a true way b
     }
 
     outlook.take_step(step, window)
-    trial = outlook.told() else continue
+    trial = outlook.open_trial() else continue
     if chain.last() != trial {
       chain = if promised.last() == trial { promised } else { [trial] }
       promised = []
