@@ -5,7 +5,7 @@ import ./story_panel { StoryPanel }
 import ./visit
 
 view Page() {
-  <main class="dark" on.keydown.escape={visit.show_all_by_key()}>
+  <main class="dark" on.keydown.escape={visit.show_all(:key)}>
     <header>
       <h1>"Every Trial of the Pig"</h1>
       <p>

@@ -94,5 +94,5 @@ pub view Veins() {
 
 fn follow(vein: Vein) {
   visit.set_filter(Filter { picks: if vein.is_lit_by(visit.filter) { [] } else { vein.picks } })
-  visit.show_all()
+  visit.show_all(:button)
 }

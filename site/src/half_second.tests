@@ -193,3 +193,13 @@ test "a click outside a sheet has its half second too, and Escape has none" {
   wait(10ms)
   expect serial(tab) is none and glass_takes_click(tab)
 }
+
+test "a click on the glass has no half second, though it closes a story" {
+  set_time_limit(120s)
+  tab = open_window("/?trial=93002")
+  tab.set_reduced_motion(true)
+  click_window(tab, 1232.0, 270.0)
+  wait(10ms)
+  expect serial(tab) is some(neighbor) and neighbor != "Trial 93002"
+  expect glass_takes_click(tab)
+}

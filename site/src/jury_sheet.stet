@@ -6,7 +6,7 @@ import ./art/scene { bust }
 import ./court/jury { Feeling, Juror, Jury }
 import ./court/moments { JuryMoment, moments_of }
 import ./court/trial { Factor, Trial }
-import ./visit
+import ./half_second
 
 table sketch_of(juror: Juror) -> Str {
   :odo     => "A devout trader. It was his bread."
@@ -76,8 +76,7 @@ view Sheet(title: Str, on.close, children: view()) {
     aria-label={title}
     aria-live="off"
     on.close={on.close()}
-    // This hears the click that closes the sheet, whether it's on "Close" or outside.
-    on.click={visit.ignore_taps()}
+    on.click={half_second.report(:sheet_clicked)}
   >
     <header>
       <h2>{title}</h2>

@@ -5,6 +5,7 @@ import extra/zoomable/buttons { Buttons }
 import ./court/hearing { hold }
 import ./court/story { verdict_of }
 import ./court/trial { Factor, Trial }
+import ./half_second
 import ./paint/painter { Painter }
 import ./paint/sight { Sight }
 import ./rose/camera { Frame, deepest_zoom }
@@ -71,7 +72,7 @@ action keep_painted(canvas: HTMLCanvasElement) {
 }
 
 fn steer_by_key(event: KeyEvent) {
-  if event.key == "Enter" { visit.open_nearest() }
+  if event.key == "Enter" { visit.open_by_key() }
   motion = gestures.key(event, visit.frame.width, visit.frame.clear_height()) else return
   event.prevent_default()
 
@@ -95,7 +96,8 @@ pub view Stage() {
 
   // A pinch lasts until its last finger lifts.
   var is_pinch = false
-  live pointed_at = if @mouse is some(pixel) and not (visit.is_gliding or visit.is_ignoring_taps) {
+  live pointed_at = if @mouse is some(pixel)
+      and not (visit.is_gliding or half_second.hides_caption) {
     visit.captioned_at(pixel)
   } else {
     none
@@ -118,10 +120,10 @@ pub view Stage() {
   fn lift(event: PointerEvent) {
     if @pointers.lift(event) {
       // A tap that's ignored mustn't make the next one a double.
-      if visit.is_ignoring_taps { return }
+      if half_second.ignores_clicks { return }
 
       // By the second click of a pair, another shard has already slid under the pointer.
-      if not @taps.is_double(event) { visit.open_at(Point(event.x, event.y)) }
+      if not @taps.is_double(event) { visit.open_by_click(Point(event.x, event.y)) }
     } else if @pointers.count() == 0 {
       visit.settle()
     }

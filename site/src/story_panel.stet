@@ -43,7 +43,7 @@ pub view StoryPanel(trial: Trial) {
       <button
         class="ghost icon close"
         aria-label="Back to the whole window"
-        on.click={visit.show_all()}
+        on.click={visit.show_all(:button)}
       >
         <Icon name={icons.x}/>
       </button>

@@ -4,6 +4,7 @@ import extra/gestures { Motion }
 import ./address { link_to, linked_trial }
 import ./court/filter { Filter, Pick }
 import ./court/trial { Trial }
+import ./half_second { Control }
 import ./rose/camera { Camera, Frame }
 import ./rose/flight { Flight }
 import ./rose/geometry { Point, origin }
@@ -29,7 +30,6 @@ pub live is_gliding = @outlook.phase is :gliding(_)
 pub live open_trial = @outlook.open_trial()
 pub live way_back = @outlook.way_back()
 pub live comparison = @outlook.comparison()
-pub live is_ignoring_taps = ignore_taps.running
 
 task follow_in_address {
   restart on @open_trial
@@ -81,37 +81,30 @@ pub fn settle() {
   if @outlook.phase is :gliding(goal) { glide(goal, pause: 300ms) }
 }
 
-// Whatever a click closes may leave the glass under the pointer, for a quick second click to hit.
-pub action ignore_taps() {
-  restart if running
-
-  await sleep(500ms)
-}
-
-// Every button sets off through this, since a story closes as a glide to anywhere else starts.
-fn glide_by_button(goal: Goal) {
+// Every glide that the reader asks for sets off here. One to anywhere else closes the open story.
+fn go_to(goal: Goal, control: Control) {
   was_open = @open_trial is not none
   glide(goal)
-  if was_open and @open_trial is none { ignore_taps() }
+  if was_open and @open_trial is none { half_second.report(:story_closed(control)) }
 }
 
-fn open(trial: Trial) { glide_by_button(:close_up(Subject(trial, @glazing))) }
+fn open(trial: Trial, control: Control) { go_to(:close_up(Subject(trial, @glazing)), control) }
 
 // No filter is ever empty, since every combination has been tried.
 pub fn open_at_random() {
   lit = @filter.trials()
-  open(lit[Random.below(lit.size)])
+  open(lit[Random.below(lit.size)], :button)
 }
 
 pub fn step_to(trial: Trial) {
   @outlook.intend(:step(trial))
-  open(trial)
+  open(trial, :button)
 }
 
 pub fn undo() {
   earlier = @way_back else return
   @outlook.intend(:undo)
-  open(earlier)
+  open(earlier, :button)
 }
 
 // A tap may just miss the lit glass, or land on the stone.
@@ -121,9 +114,8 @@ fn aimed_at(pixel: Point) -> Trial? {
   @glazing.aimed_at(point, tap_reach / @camera.scale(@frame), @filter)
 }
 
-// A click on the glass has no half second after it, since the stage tells a double click by itself.
-pub fn open_at(pixel: Point) {
-  if aimed_at(pixel) is some(trial) { glide(:close_up(Subject(trial, @glazing))) }
+pub fn open_by_click(pixel: Point) {
+  if aimed_at(pixel) is some(trial) { open(trial, :glass) }
 }
 
 // A caption names the trial that a click would open. Stone and ornaments have none.
@@ -131,13 +123,12 @@ pub fn captioned_at(pixel: Point) -> Trial? {
   if @outlook.trial_under(pixel, @glazing) is none { none } else { aimed_at(pixel) }
 }
 
-pub fn open_nearest() { glide(:close_up(@outlook.nearest_subject(@glazing))) }
+// With no pointer to aim by, this opens the nearest shard.
+pub fn open_by_key() { go_to(:close_up(@outlook.nearest_subject(@glazing)), :key) }
 
-pub fn show_all() { glide_by_button(:whole_window) }
+pub fn show_all(control: Control) { go_to(:whole_window, control) }
 
-pub fn show_all_by_key() { glide(:whole_window) }
-
-pub fn zoom_by(growth: F64) { glide_by_button(@outlook.goal_of_zoom(growth, @glazing)) }
+pub fn zoom_by(growth: F64) { go_to(@outlook.goal_of_zoom(growth, @glazing), :button) }
 
 // A key that's held repeats too quickly for a glide to get going.
 pub fn zoom_at_once(growth: F64) {
