@@ -47,7 +47,7 @@ aside {
 
 .beneath.open { height: var(--story-height) }
 
-/* This width is also in stage.stet, which frames each scene. */
+/* This width is also in stage/measuring.stet, which frames each scene. */
 @media (width < 60rem) {
   main { --stage-height: min(100vw, 50svh); display: block; height: auto }
   header, aside { padding-inline: 1rem; border: 0 }

@@ -1,6 +1,6 @@
 import ./filters { Count, Filters, Veins }
 import ./jury_sheet { MeetTheJury }
-import ./stage { Stage }
+import ./stage/stage { Stage }
 import ./story_panel { StoryPanel }
 import ./visit
 
