@@ -8,6 +8,7 @@ import ./half_second { Control }
 import ./rose/camera { Camera, Frame }
 import ./rose/flight { Flight }
 import ./rose/geometry { Point, origin }
+import ./rose/gesture { Gesture }
 import ./rose/glazing { Glazing }
 import ./rose/outlook { Goal, Outlook, Subject }
 import ./rose/tracery { rim_radius }
@@ -59,17 +60,11 @@ pub fn resize(measured: Frame) {
   if measured != @frame { @outlook.resize(measured) }
 }
 
-// Moves the camera with a drag, a pinch, the wheel or an arrow, and takes over from any glide.
-pub fn steer(motion: Motion) {
+// Takes over from any glide. The gesture decides which story is open afterward.
+pub fn steer(gesture: Gesture, motion: Motion) {
   glide.stop()
   grabbed = Point(motion.x - motion.dx, motion.y - motion.dy)
-  @outlook.steer(grabbed, Point(motion.x, motion.y), motion.scale, @glazing)
-}
-
-// This is like a drag, but it opens no story.
-pub fn slide(motion: Motion) {
-  glide.stop()
-  @outlook.slide(Point(motion.x - motion.dx, motion.y - motion.dy), Point(motion.x, motion.y))
+  @outlook.steer(gesture, grabbed, Point(motion.x, motion.y), @glazing)
 }
 
 // When a gesture is over, this brings the scene out from under its own story.

@@ -5,6 +5,7 @@ import ../court/chain { Move, Chain }
 import ../court/trial { Trial }
 import ./camera { Camera, Frame }
 import ./geometry { Circle, Point }
+import ./gesture { Gesture }
 import ./glazing { Glazing }
 import ./reading { close_up, is_in_sight, is_in_the_clear, reading_spot, story_zoom }
 
@@ -173,52 +174,54 @@ pub fn Outlook.trial_under(self, pixel: Point, glazing: Glazing) -> Trial? {
   glazing.trial_at(@camera.point_under(pixel, @frame))
 }
 
-// Moves the glass at one pixel to another, and magnifies it there. Zooming in chooses the shard
-// that's pointed at, and backing away keeps the story that's open.
-pub fn Outlook.steer(edit self, from: Point, to: Point, growth: F64, glazing: Glazing) {
-  spec pixel = if growth > 1.0 { to } else { reading_spot(old @frame) }
+// The shard at a pixel, if it's near enough for its story and its scene is in sight.
+fn subject_under(pixel: Point, camera: Camera, frame: Frame, glazing: Glazing) -> Subject? {
+  if camera.zoom < story_zoom { return none }
+  trial = try glazing.trial_at(camera.point_under(pixel, frame))
+  if_in_sight(Subject(trial, glazing), camera, frame)
+}
+
+// Moves the glass at one pixel to another, and magnifies it there.
+pub fn Outlook.steer(edit self, gesture: Gesture, from: Point, to: Point, glazing: Glazing) {
+  spec pixel = if gesture is :zoom_in(_) { to } else { reading_spot(old @frame) }
   claim @phase is :steered and @follows_on_from(old @chain)
   claim @open_trial() is none
-    or (growth < 1.0 and @open_trial() == old @open_trial())
+    or (gesture is :zoom_out(_) | :slip and @open_trial() == old @open_trial())
     or @open_trial() == @trial_under(pixel, glazing)
 
   // From near enough, the shard that's aimed at is never left in sight with no story open.
-  claim if @trial_under(pixel, glazing) is some(trial) {
+  claim if gesture is not :slip and @trial_under(pixel, glazing) is some(trial) {
     @open_trial() is not none
       or @camera.zoom < story_zoom
       or not is_in_sight(glazing.shard_of(trial).room, @camera, @frame)
   }
 
-  camera = @camera.dragged(from, to, growth, @frame)
-  kept = if growth < 1.0 { if_in_sight(@subject, camera, @frame) } else { none }
-  aim = camera.point_under(if growth > 1.0 { to } else { reading_spot(@frame) }, @frame)
-  @subject = if camera.zoom < story_zoom {
-    none
-  } else if kept is not none {
-    kept
-  } else {
-    if_in_sight(glazing.trial_at(aim).map(trial => Subject(trial, glazing)), camera, @frame)
+  // A slip moves the glass, leaves the chain alone, and keeps a story just while it's in sight.
+  claim if gesture is :slip {
+    identical(@camera, (old @camera).dragged(from, to, 1.0, @frame))
+  }
+
+  claim if gesture is :slip { identical(@chain, old @chain) }
+  claim if gesture is :slip {
+    if old @subject is some(subject) and is_in_sight(subject.room, @camera, @frame) {
+      @open_trial() == subject.trial
+    } else {
+      @open_trial() is none
+    }
+  }
+
+  camera = @camera.dragged(from, to, gesture.growth(), @frame)
+  kept = if_in_sight(@subject, camera, @frame)
+  @subject = match gesture {
+    :slip => kept
+    :zoom_in(_) => subject_under(to, camera, @frame, glazing)
+    :zoom_out(_) if kept is not none and camera.zoom >= story_zoom => kept
+    :zoom_out(_) | :drag => subject_under(reading_spot(@frame), camera, @frame, glazing)
   }
 
   @camera = camera
   @phase = :steered
   if @subject is some(subject) { @chain.reach(subject.trial) }
-}
-
-// Moves the glass at one pixel to another, and opens no story, however far that is.
-pub fn Outlook.slide(edit self, from: Point, to: Point) {
-  claim @phase is :steered and identical(@chain, old @chain)
-  claim identical(@camera, (old @camera).dragged(from, to, 1.0, @frame))
-  claim if old @subject is some(subject) and is_in_sight(subject.room, @camera, @frame) {
-    @open_trial() == subject.trial
-  } else {
-    @open_trial() is none
-  }
-
-  camera = @camera.dragged(from, to, 1.0, @frame)
-  @subject = if_in_sight(@subject, camera, @frame)
-  @camera = camera
-  @phase = :steered
 }
 
 pub fn Outlook.nearest_subject(self, glazing: Glazing) -> Subject {

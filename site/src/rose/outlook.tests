@@ -33,9 +33,9 @@ test "backing away keeps a story only while its scene is on the canvas" {
   var outlook = Outlook(:close_up(Subject(trial, rose)), Screen.desk.frame)
   scene_middle = Point(464.0, 235.0)
   (from, to) = (Point(900.0, scene_middle.y), Point(500.0, scene_middle.y))
-  outlook.steer(from, to, 0.95, rose)
+  outlook.steer(:zoom_out(0.95), from, to, rose)
   expect outlook.open_trial() == trial
-  outlook.steer(from, to, 0.95, rose)
+  outlook.steer(:zoom_out(0.95), from, to, rose)
   expect outlook.open_trial() is some(other) and other != trial
   expect outlook.open_trial() == outlook.trial_under(scene_middle, rose)
 }
@@ -50,7 +50,7 @@ table Growth | amount: F64 {
 type Step =
   | resize(Screen)
   | steer(u8, u8, i8, i8, Growth)
-  | slide(i8, i8)
+  | slip(i8, i8)
   | zoom(Growth)
   | let_go
   | fly(u8)
@@ -69,9 +69,10 @@ fn Outlook.take_step(edit self, step: Step, rose: Glazing) {
     :resize(screen) => @resize(screen.frame)
     :steer(x, y, dx, dy, growth) => {
       to = Point(@frame.width * F64(x) / 255.0, @frame.height * F64(y) / 255.0)
-      @steer(Point(to.x - 6.0 * F64(dx), to.y - 6.0 * F64(dy)), to, growth.amount, rose)
+      from = Point(to.x - 6.0 * F64(dx), to.y - 6.0 * F64(dy))
+      @steer(Gesture.zoom_by(growth.amount) else :drag, from, to, rose)
     }
-    :slide(dx, dy) => @slide(Point(0.0, 0.0), Point(6.0 * F64(dx), 6.0 * F64(dy)))
+    :slip(dx, dy) => @steer(:slip, Point(0.0, 0.0), Point(6.0 * F64(dx), 6.0 * F64(dy)), rose)
     :zoom(growth) => @zoom(growth.amount, rose)
     :let_go => @settle()
     :fly(progress) => if @phase is :gliding(goal) {

@@ -2,6 +2,7 @@
 import extra/gestures
 import ../half_second
 import ../rose/geometry { Point }
+import ../rose/gesture { Gesture }
 import ../visit
 
 // The pixel that the mouse is over.
@@ -23,8 +24,9 @@ pub fn move(event: PointerEvent) {
   @mouse = if event.touch { none } else { Point(event.x, event.y) }
   motion = @pointers.move(event) else return
 
-  // Fingers slip as they let go, and a slip can't be told from a drag.
-  if @is_pinch and motion.scale == 1.0 { visit.slide(motion) } else { visit.steer(motion) }
+  // A pinch that neither spreads nor closes is slipping, as its last finger always is.
+  gesture: Gesture = if @is_pinch { Gesture.zoom_by(motion.scale) else :slip } else { :drag }
+  visit.steer(gesture, motion)
 }
 
 pub fn lift(event: PointerEvent) {
@@ -49,9 +51,11 @@ pub fn leave() { @mouse = none }
 pub fn turn_wheel(event: PointerEvent) {
   // The browser mustn't have even a sideways scroll, which it could take for a swipe to go back.
   event.prevent_default()
+
+  // A scroll that's only sideways is no zoom, and does nothing.
   motion = gestures.wheel(event, always_zooms: true)
-  if motion.scale == 1.0 { return }
-  visit.steer(motion)
+  zoom = Gesture.zoom_by(motion.scale) else return
+  visit.steer(zoom, motion)
   visit.settle()
 }
 
@@ -61,5 +65,9 @@ pub fn press_key(event: KeyEvent) {
   event.prevent_default()
 
   // An arrow isn't settled, since sliding the scene back would stop slow presses from leaving it.
-  if motion.scale == 1.0 { visit.steer(motion) } else { visit.zoom_at_once(motion.scale) }
+  if event.key.starts_with("Arrow") {
+    visit.steer(:drag, motion)
+  } else {
+    visit.zoom_at_once(motion.scale)
+  }
 }
