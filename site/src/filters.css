@@ -19,12 +19,18 @@ section :global([role=tabpanel]) { display: block; margin: 0; padding: 0.4rem 0 
 }
 .choice:hover { background: #ffffff10 }
 .choice[aria-pressed=true] {
-  background: #f3c24b24;
+  background: var(--gold-tint);
   color: var(--gold);
   box-shadow: inset 2px 0 var(--gold);
 }
 
-.bar { display: flex; height: 0.45rem; border-radius: 1px; background: #1c349a; overflow: hidden }
+.bar {
+  display: flex;
+  height: 0.45rem;
+  border-radius: 1px;
+  background: var(--blue);
+  overflow: hidden;
+}
 .bar span { background: var(--gold); transition: width 0.4s }
 .share { color: var(--faded); font-size: 0.85rem; text-align: end }
 

@@ -3,7 +3,7 @@
   max-width: calc(100vw - 1.5rem);
   max-height: calc(100dvh - 1.5rem);
   padding: 0.9rem 1.2rem;
-  background: #f1e6cc;
+  background: var(--parchment);
   color: var(--ink);
 }
 
@@ -22,8 +22,8 @@ p { margin: 0; color: inherit }
   grid-template-columns: repeat(6, auto);
   gap: 0;
   margin: 0.6rem 0 0;
-  background: #f1e6cc;
-  box-shadow: inset 0 -1px #c9b68c;
+  background: var(--parchment);
+  box-shadow: inset 0 -1px var(--parchment-rule);
 }
 .moments :global([role=tab]) {
   justify-content: center;
@@ -33,7 +33,7 @@ p { margin: 0; color: inherit }
   white-space: normal;
   scroll-margin: 0;
 }
-.moments :global([aria-selected=true]) { background: #8f173014; color: #8f1730 }
+.moments :global([aria-selected=true]) { background: var(--red-tint); color: var(--red) }
 .moment { display: block; margin: 0; padding: 0 }
 
 .room {
@@ -61,7 +61,7 @@ li {
   align-items: center;
   margin: 0;
   padding: 0.4rem 0.6rem;
-  border: 1px solid #c9b68c;
+  border: 1px solid var(--parchment-rule);
 }
 li.merciful { background: #ffd04d55 }
 
@@ -71,7 +71,7 @@ svg {
   height: auto;
   border: 2px solid var(--ink);
   border-radius: 2rem 2rem 0 0;
-  background: #8f1730;
+  background: var(--red);
   stroke-linecap: round;
   stroke-linejoin: round;
 }
@@ -90,9 +90,6 @@ svg {
   font-size: 0.78rem;
   font-style: normal;
 }
-.hunger { color: var(--hunger) }
-.grudge { color: var(--grudge) }
-.affection { color: var(--affection) }
 .vote { font-size: 0.88rem; font-weight: 700 }
 
 @media (width < 45rem) {

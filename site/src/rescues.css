@@ -8,14 +8,14 @@ p { margin: 0 }
   padding: 0.2rem 0.5rem;
   border: 1px solid #7a5410;
   border-radius: var(--radius);
-  background: linear-gradient(#ffe184, #f5bd35);
+  background: var(--rescue-gold);
   color: var(--ink);
   font-size: 0.92rem;
   line-height: 1.2;
   white-space: normal;
   cursor: pointer;
 }
-.rescue:hover { background: #ffeaa6 }
+.rescue:hover { background: var(--hovered-gold) }
 
 .admission {
   display: grid;

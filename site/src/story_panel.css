@@ -1,5 +1,5 @@
 article {
-  --verdict: #1c349a;
+  --verdict: var(--blue);
   display: flex;
   flex: 1;
   flex-direction: column;
@@ -31,17 +31,17 @@ p { margin: 0 }
 .ending { margin-top: -0.35rem; font-size: 0.95rem; font-style: italic; line-height: 1.25 }
 
 .ask, .quiet { flex: none; font-size: 1rem }
-.ask { min-width: 13.5rem; border: 0; background: #1c349a; color: #fff4d6 }
+.ask { min-width: 13.5rem; border: 0; background: var(--blue); color: var(--cream) }
 .ask:hover { background: #2a48c4 }
 .quiet { border: 1px solid var(--faint-ink); background: none; color: var(--ink) }
-.quiet[aria-pressed=true] { background: var(--ink); color: #fff4d6 }
+.quiet[aria-pressed=true] { background: var(--ink); color: var(--cream) }
 
 .turned-votes { margin-block: -0.4rem -0.15rem; font-size: 0.92rem; line-height: 1.25 }
 .won { color: var(--affection) }
 .lost { color: var(--grudge) }
 
 .changed { background: #ffd04d66 }
-.different { background: #8f173014 }
+.different { background: var(--red-tint) }
 
 details { margin: -0.3rem 0 0; padding: 0; border: 0; font-size: 0.85rem; line-height: 1.2 }
 summary {
@@ -54,11 +54,11 @@ summary {
   font-weight: 400;
 }
 summary:hover { color: var(--ink) }
-.different summary { color: #8f1730; font-style: italic }
+.different summary { color: var(--red); font-style: italic }
 blockquote {
   margin: 0.25rem 0 0;
   padding: 0 0 0 0.4rem;
-  border-inline-start: 2px solid #c9b68c;
+  border-inline-start: 2px solid var(--parchment-rule);
   color: var(--faint-ink);
   font-style: italic;
 }
@@ -66,9 +66,6 @@ blockquote {
 .telling { font-size: 0.92rem; line-height: 1.27 }
 .effects { margin-top: auto; color: var(--faint-ink); font-size: 0.8rem; line-height: 1.25 }
 .effect::first-letter { text-transform: uppercase }
-.hunger { color: var(--hunger) }
-.grudge { color: var(--grudge) }
-.affection { color: var(--affection) }
 
 .hands { display: flex; gap: 2px; align-items: center; font-size: 0.8rem; white-space: nowrap }
 .hands i {
@@ -80,7 +77,7 @@ blockquote {
 }
 .hands .merciful { background: #ffc425 }
 .hands span { margin-inline-start: 0.25rem }
-.hands em { color: #8f1730 }
+.hands em { color: var(--red) }
 
 /* These columns are too narrow for the hands and both counts on one line. */
 @media (45rem <= width < 80rem) {

@@ -20,12 +20,12 @@ p { margin: 0 }
 
 .what-if { cursor: pointer; outline-color: var(--ink); outline-offset: -1px }
 .what-if b { color: var(--grudge) }
-.what-if:hover { background: #1c349a22 }
-.home { background: linear-gradient(#ffe184, #f8c84c) }
+.what-if:hover { background: var(--blue-tint) }
+.home { background: var(--what-if-gold) }
 .home b { color: inherit }
-.home:hover { background: #ffeaa6 }
+.home:hover { background: var(--hovered-gold) }
 
-.own { color: #8f1730; box-shadow: inset 0 0 0 1px }
+.own { color: var(--red); box-shadow: inset 0 0 0 1px }
 .own i { font-size: 0.85em }
 
 /* Equal columns would be too narrow for the antics' names. */

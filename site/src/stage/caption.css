@@ -13,7 +13,7 @@
   padding: 0.5rem 0.7rem;
   border: 1px solid var(--rule);
   border-radius: var(--radius);
-  background: #100e16e8;
+  background: var(--sheer-wall);
 }
 .caption strong { color: #9db8ff; font-size: 1rem; font-weight: 400 }
 .caption.home strong { color: var(--gold) }
