@@ -97,7 +97,7 @@ It's all in site/src, apart from the scripts in test/, which drive Chromium for 
 
 | | |
 |-|-|
-| court/ | The simulation, the stories, the rescues and what-ifs, the chain of steps (chain.stet), the comparisons, the moments and the filters. Every event's words and effects are in acts/, and continuity.tests lists what each may follow. |
+| court/ | The simulation, the stories, the rescues and what-ifs, the chain of steps (chain.stet), the comparisons, the moments and the filters. Every event's words and effects are in acts/, and wording.tests lists what each may follow. |
 | rose/ | The tracery, the cutting of the glass, and the camera. outlook.stet keeps the camera and the open story together. |
 | art/ | The figures and the scenes, as lists of pieces of glass. |
 | paint/ | Putting those on the canvas. |

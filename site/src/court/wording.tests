@@ -1,7 +1,96 @@
-// Reads each sentence of every story against the sentences before it.
-import ./jury { Feeling, Juror, Jury }
-import ./story { ending_of, story_of }
+// Reads each sentence of every story against its trial, its effects and the sentences before it.
+import ./jury { Audience, Feeling, Juror, Jury, Stir, is_among }
+import ./story { Passage, ending_of, story_of }
 import ./trial { Trial, trial_count }
+
+fn words_of(passage: Passage) -> Text { passage.event.telling.replace("\n", " ") }
+
+// Each phrase is one that an event may use only in the trials where it's true.
+fn phrases(trial: Trial) -> List<(Text, Bool)> {
+  [
+    (" fog", trial.weather is :fog),
+    (" rain ", trial.weather is :rain),
+    ("rainbow", trial.weather is :rainbow),
+    ("thunder", trial.weather is :thunder),
+    (" heat", trial.weather is :heat),
+    (" cold", trial.weather is :hail | :frost | :snow),
+    ("Inquisitor", trial.judge is :inquisitor),
+    ("Elder", trial.judge is :elder),
+    ("Scholar", trial.judge is :scholar),
+    ("Boy Count", trial.judge is :boy_count),
+    ("brother", trial.witness is :brother),
+    ("mill boy", trial.witness is :mill_boy),
+    ("tax collector", trial.witness is :tax_collector),
+    ("minstrel", trial.advocate is :minstrel),
+    ("small advocate", trial.advocate is :perrine),
+    ("eating for ten", trial.antic is :farrows),
+  ]
+}
+
+test "no story speaks of a person or a weather that isn't there" {
+  set_time_limit(120s)
+  for number in 0..trial_count {
+    trial = Trial.numbered(number)
+    words = story_of(trial).map(words_of).join(" ")
+    for (phrase, is_true) in phrases(trial) { expect is_true or not words.contains(phrase) }
+  }
+}
+
+test "every story names its own witness, advocate and antic" {
+  set_time_limit(120s)
+  for number in 0..trial_count {
+    trial = Trial.numbered(number)
+    for passage in story_of(trial)[2..] {
+      title = trial.label(passage.act).split(' ').list()
+      name = if title[0] == "Perrine" { title[0] } else { title[1] }
+      expect words_of(passage).contains(name)
+    }
+  }
+}
+
+// The words by which a sentence says who was touched.
+const audiences: List<(Text, Audience)> = [
+  ("the devout", :devout),
+  ("the poor", :poor),
+  ("the merry", :merry),
+  ("the traders", :traders),
+  ("those with goods to sell", :traders),
+  ("those with a living to earn", :traders),
+  ("those who keep beasts", :herders),
+  ("everyone", :everyone),
+  ("every juror", :everyone),
+  ("the others", :everyone),
+  ("the whole court", :everyone),
+  ("the whole jury", :everyone),
+]
+
+test "whenever a sentence speaks of a group, its event stirs all of that group" {
+  set_time_limit(180s)
+  var events = Set<(Text, List<Stir>)>()
+  for number in 0..trial_count {
+    for passage in story_of(Trial.numbered(number)) {
+      words = words_of(passage).lower_ascii().replace("not everyone", "only some")
+      events.add((words, passage.event.stirs))
+    }
+  }
+
+  var overstated = List<Text>()
+  for (words, stirs) in events {
+    for (phrase, audience) in audiences {
+      named = Juror.all.filter(juror => words.contains(phrase) and is_among(juror, audience))
+      if not named.all(juror => stirs.any(stir => reaches(stir, juror))) { overstated.push(words) }
+    }
+  }
+
+  expect overstated == []
+}
+
+fn reaches(stir: Stir, juror: Juror) -> Bool {
+  match stir {
+    :hunger(audience, _) | :grudge(audience, _) | :affection(audience, _) =>
+      is_among(juror, audience)
+  }
+}
 
 // What a phrase asks of the story so far.
 type Demand = after(Text) | never_after(Text)
@@ -46,7 +135,7 @@ test "no sentence contradicts an earlier one, tells old news, or leans on what w
   for number in 0..trial_count {
     var so_far = ""
     for passage in story_of(Trial.numbered(number)) {
-      words = passage.event.telling.replace("\n", " ")
+      words = words_of(passage)
       for (phrase, demand) in demands {
         if not words.contains(phrase) { continue }
         used.add(phrase)
@@ -90,7 +179,7 @@ test "a room is only said to be in the mood that the earlier sentences left it i
   var used = Set<Text>()
   for number in 0..trial_count {
     for passage in story_of(Trial.numbered(number)) {
-      words = passage.event.telling.replace("\n", " ")
+      words = words_of(passage)
       for (phrase, mood) in moods {
         if not words.contains(phrase) { continue }
         used.add(phrase)
@@ -109,7 +198,7 @@ test "a mood that has just faded in most of the room is only said to be there st
   for number in 0..trial_count {
     story = story_of(Trial.numbered(number))
     for at in 1..5 {
-      words = story[at].event.telling.replace("\n", " ")
+      words = words_of(story[at])
       for (phrase, mood) in moods {
         if not words.contains(phrase) or words.contains("still") { continue }
         has_faded = story[at - 1].effects()
@@ -129,7 +218,7 @@ test "no act foretells what Perrine will do, and no ending counts who goes home"
   for number in 0..trial_count {
     story = story_of(Trial.numbered(number))
     for passage in story {
-      words = passage.event.telling.replace("\n", " ")
+      words = words_of(passage)
       if words.cut_text("Perrine").1 is some(rest) and rest.contains(" will ") { broken.add(words) }
     }
 
