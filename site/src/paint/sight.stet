@@ -20,5 +20,5 @@ pub fn Sight.aim(self, pen: Pen) {
   pen.set_transform(@sharpness(), 0, 0, @sharpness(), hub.x * ratio, hub.y * ratio)
 }
 
-// A rescue may lead outside the filter, so the open trial is always lit.
+// The open trial is always lit, since a what-if, an undo or a click can lead outside the filter.
 pub fn Sight.is_lit(self, trial: Trial) -> Bool { @filter.allows(trial) or @open_trial == trial }

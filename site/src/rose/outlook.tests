@@ -55,14 +55,12 @@ type Step =
   | let_go
   | fly(u8)
   | land
-  | choose_rescue
   | choose_weather(Weather)
   | go_back
   | open_other
   | show_all
 
 const banished = Trial.numbered(93_002)
-const saved = Trial.numbered(93_022)
 
 fn Outlook.take_step(edit self, step: Step, rose: Glazing) {
   match step {
@@ -79,10 +77,6 @@ fn Outlook.take_step(edit self, step: Step, rose: Glazing) {
       @fly_through(Flight(@camera, goal.camera(@frame)).camera_at(F64(progress) / 255.0))
     }
     :land => @arrive()
-    :choose_rescue => if @open_trial() == banished {
-      @intend(:step(saved))
-      @set_off(:close_up(Subject(saved, rose)))
-    }
     :choose_weather(weather) => if @open_trial() is some(trial) and trial.weather != weather {
       @intend(:step(Trial { ..trial, weather }))
       @set_off(:close_up(Subject(Trial { ..trial, weather }, rose)))
@@ -105,10 +99,9 @@ test "whatever interrupts a chain, each story has its own scene and a true way b
 
   // The model keeps the whole chain, and the chain as it will be if the last choice is reached.
   var chain: List<Trial> = [banished], promised = List<Trial>()
-  for step in [Step.choose_rescue] + steps + [Step.let_go, :land] {
+  for step in [Step.choose_weather(:fog)] + steps + [Step.let_go, :land] {
     if outlook.open_trial() is some(open) {
       match step {
-        :choose_rescue if open == banished => promised = chain + [saved]
         :choose_weather(weather) if weather != open.weather =>
           promised = chain + [Trial { ..open, weather }]
         :go_back if chain.size > 1 => promised = chain[..chain.size - 1]

@@ -14,7 +14,7 @@ canvas {
 }
 canvas:active { cursor: grabbing }
 
-/* The zoom buttons sit in the bottom corner of this, where a story can't cover them. */
+/* The zoom buttons go in the top corner, where a story can't cover them. */
 .corner { position: absolute; top: 0.6rem; right: 0.6rem }
 .corner > :global(div) { position: static; flex-direction: column }
 
