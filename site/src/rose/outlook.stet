@@ -211,12 +211,13 @@ pub fn Outlook.steer(edit self, gesture: Gesture, from: Point, to: Point, glazin
   }
 
   camera = @camera.dragged(from, to, gesture.growth(), @frame)
-  kept = if_in_sight(@subject, camera, @frame)
   @subject = match gesture {
-    :slip => kept
+    :drag => subject_under(reading_spot(@frame), camera, @frame, glazing)
     :zoom_in(_) => subject_under(to, camera, @frame, glazing)
-    :zoom_out(_) if kept is not none and camera.zoom >= story_zoom => kept
-    :zoom_out(_) | :drag => subject_under(reading_spot(@frame), camera, @frame, glazing)
+    :zoom_out(_) if camera.zoom < story_zoom => none
+    :zoom_out(_) => if_in_sight(@subject, camera, @frame)
+      else subject_under(reading_spot(@frame), camera, @frame, glazing)
+    :slip => if_in_sight(@subject, camera, @frame)
   }
 
   @camera = camera
